@@ -1,4 +1,5 @@
 // Helpers that the tests of several modules share.
+import unicode
 import ./label { Mark }
 
 // The marks of a label that has one phrase.
@@ -14,4 +15,18 @@ pub fn as_typed(marks: [Mark]) -> Text {
   })
 
   typed.join("").replace("][", "")
+}
+
+// How a server matches a pattern, written from the API's description.
+pub fn server_matches(pattern: Str, text: Str) -> Bool {
+  glob(pattern.char_list(), unicode.upper(text).char_list())
+}
+
+fn glob(pattern: [Char], text: [Char]) -> Bool {
+  first = pattern.first() else return text.is_empty()
+  if first == '*' {
+    return glob(pattern[1..], text) or (text.size > 0 and glob(pattern, text[1..]))
+  }
+
+  text.size > 0 and (first == '?' or first == text[0]) and glob(pattern[1..], text[1..])
 }

@@ -1,0 +1,98 @@
+// Whether a text could be what some marks were before the damage.
+import ./label { Mark }
+
+// The first `count` marks could be the first `size` characters. A guess rules nothing out, since
+// the clerk may have misread it, or mistaken a stroke for a character. It only adds doubt.
+spec fn spells_start(marks: [Mark], count: Int, text: [Char], size: Int) -> Bool {
+  decreases max(count, 0) + max(size, 0)
+
+  if count < 0 or count > marks.size or size < 0 or size > text.size { return false }
+  if count == 0 { return size == 0 }
+  match marks[count - 1].ink {
+    :certain(character) =>
+      size > 0 and text[size - 1] == character and spells_start(marks, count - 1, text, size - 1)
+    :blot => size > 0 and spells_start(marks, count - 1, text, size - 1)
+    :smear | :guess(_) => spells_start(marks, count - 1, text, size)
+      or (size > 0 and spells_start(marks, count, text, size - 1))
+  }
+}
+
+pub spec fn spells(marks: [Mark], text: [Char]) -> Bool {
+  spells_start(marks, marks.size, text, text.size)
+}
+
+pub fn fits(marks: [Mark], text: [Char]) -> Bool {
+  claim result == spells(marks, text)
+
+  // No certain character is ever overlooked.
+  claim if result {
+    every mark in marks {
+      if mark.ink is :certain(character) { text.has(character) }
+    }
+  } by {
+    keeps_certain_characters(marks, marks.size, text, text.size)
+  }
+
+  // spelled[size] says whether the marks so far could be the text's first `size` characters.
+  var spelled = List.filled_by(text.size + 1, size => size == 0)
+  for count, mark in marks {
+    invariant spelled.size == text.size + 1
+    invariant every size in 0..=text.size {
+      spelled[size] == spells_start(marks, count, text, size)
+    }
+
+    var next = List<Bool>()
+    for size in 0..text.size + 1 {
+      invariant next.size == size
+      invariant every done in 0..size { next[done] == spells_start(marks, count + 1, text, done) }
+
+      next.push(match mark.ink {
+        :certain(character) => size > 0 and text[size - 1] == character and spelled[size - 1]
+        :blot => size > 0 and spelled[size - 1]
+        :smear | :guess(_) => spelled[size] or (size > 0 and next[size - 1])
+      })
+    }
+
+    spelled = next
+  }
+
+  spelled[text.size]
+}
+
+proof fn keeps_certain_characters(marks: [Mark], count: Int, text: [Char], size: Int) {
+  require 0 <= count <= marks.size and 0 <= size <= text.size
+  claim if spells_start(marks, count, text, size) {
+    every at in 0..count {
+      if marks[at].ink is :certain(character) { text.has(character) }
+    }
+  }
+
+  decreases count + size
+
+  if count > 0 { keeps_certain_characters(marks, count - 1, text, size) }
+  if size > 0 { keeps_certain_characters(marks, count, text, size - 1) }
+  if count > 0 and size > 0 { keeps_certain_characters(marks, count - 1, text, size - 1) }
+}
+
+// The marks with each guess taken at its word.
+pub fn trusting(marks: [Mark]) -> List<Mark> {
+  marks.map(mark => if mark.ink is :guess(character) {
+    Mark { ..mark, ink: :certain(character) }
+  } else {
+    mark
+  })
+}
+
+// The pattern that asks a server for just the texts that these marks fit.
+pub fn pattern(marks: [Mark]) -> Text {
+  var written = ""
+  for mark in marks {
+    match mark.ink {
+      :certain(character) => written.push_char(character)
+      :blot => written.add("?")
+      :smear | :guess(_) => if not written.ends_with("*") { written.add("*") }
+    }
+  }
+
+  written
+}
