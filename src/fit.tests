@@ -1,4 +1,4 @@
-import ./helpers { marks_of, server_matches }
+import ./helpers { FewLetters, FewMarks, marks_from, text_from, marks_of, server_matches }
 
 fn typed_fits(typed: Str, text: Str) -> Bool { fits(marks_of(typed), label.capitals(text)) }
 
@@ -21,23 +21,8 @@ test "a guess is searched for as anything, unless it's trusted" {
   expect pattern(trusting(marks_of("[Mi]*l? L[a]ne"))) == "MI*L? LANE"
 }
 
-type Letter = a | b
-type Typed = plain(Letter) | guessed(Letter) | question | star
-type FewMarks = List<Typed> where it.size <= 8
-type FewLetters = List<Letter> where it.size <= 8
-
 test "a server finds just the texts that fit" (typed: FewMarks, letters: FewLetters) {
-  marks = marks_of(
-    "a"
-      + typed
-        .map(one => match one {
-          :plain(letter) => "{letter.name}"
-          :guessed(letter) => "[{letter.name}]"
-          :question => "?"
-          :star => "*"
-        })
-        .join("")
-  )
-  text = "a" + letters.map(letter => letter.name).join("")
-  expect server_matches(pattern(marks), text) == fits(marks, label.capitals(text))
+  marks = marks_from(typed)
+  text = text_from(letters)
+  expect server_matches(pattern(marks), text) == fits(marks, text.char_list())
 }

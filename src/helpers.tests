@@ -30,3 +30,25 @@ fn glob(pattern: [Char], text: [Char]) -> Bool {
 
   text.size > 0 and (first == '?' or first == text[0]) and glob(pattern[1..], text[1..])
 }
+
+// Generated marks and texts have few letters, so that they often fit.
+pub type Letter = r | n | m
+pub type Typed = plain(Letter) | guessed(Letter) | question | star
+pub type FewMarks = List<Typed> where it.size <= 8
+pub type FewLetters = List<Letter> where it.size <= 8
+
+// Both begin with an A, since a label needs something legible.
+pub fn marks_from(typed: [Typed]) -> List<Mark> {
+  written = typed.map(one => match one {
+    :plain(letter) => "{letter.name}"
+    :guessed(letter) => "[{letter.name}]"
+    :question => "?"
+    :star => "*"
+  })
+
+  marks_of("A" + written.join(""))
+}
+
+pub fn text_from(letters: [Letter]) -> Text {
+  "A" + letters.map(letter => letter.name.upper_ascii()).join("")
+}

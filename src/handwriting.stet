@@ -1,0 +1,116 @@
+// How much of the clerk's reading has to be wrong for some marks to be a text. That's counted in
+// points of doubt.
+import unicode
+import ./label { Mark }
+
+const lookalike_doubt = 2   // A guess is really something that looks like it.
+const misreading_doubt = 5  // A guess is something else, or a character was missed or imagined.
+
+// Any two characters in a group are often confused, as capitals or as small letters.
+const lookalike_groups: List<Text> = [
+  "0ODQ", "06", "1IL", "17", "27", "2Z", "38", "49", "56", "5S", "6BG", "7T", "8B", "9GQ", "AO",
+  "CE", "CG", "EF", "FT", "HK", "HN", "IJ", "MN", "NU", "PR", "RV", "UV", "VY",
+]
+
+// Two characters that run together look like one.
+const run_together: List<(Char, Char, Char)> = [
+  ('R', 'N', 'M'),
+  ('N', 'N', 'M'),
+  ('C', 'L', 'D'),
+  ('V', 'V', 'W'),
+  ('L', 'I', 'U'),
+  ('1', '3', 'B'),
+]
+
+fn without_accent(character: Char) -> Char {
+  if Int(character) < 128 { character } else { unicode.nfd("{character}").char_list()[0] }
+}
+
+fn look_alike(a: Char, b: Char) -> Bool {
+  without_accent(a) == without_accent(b)
+    or lookalike_groups.any(group => group.chars.has(a) and group.chars.has(b))
+}
+
+fn guess_doubt(guessed: Char, actual: Char) -> Int {
+  if guessed == actual {
+    0
+  } else if look_alike(guessed, actual) {
+    lookalike_doubt
+  } else {
+    misreading_doubt
+  }
+}
+
+// Some marks are read as some characters, which are credited to the mark at `owner`.
+data Step { marks: Int, characters: Int, doubt: Int, owner: Int }
+
+// Offers each way to go on, once `done` marks have been read as `size` characters.
+fn each_step(marks: [Mark], done: Int, text: [Char], size: Int, offer: fn(Step)) {
+  left = text[size..]
+  if done > 0 and marks[done - 1].ink is :guess(_) and left.size > 0 {
+    offer(Step { marks: 0, characters: 1, doubt: misreading_doubt, owner: done - 1 })
+  }
+
+  mark = marks.get(done) else return
+  one = Step { marks: 1, characters: 1, doubt: 0, owner: done }
+  match mark.ink {
+    :certain(character) => if left.first() == character { offer(one) }
+    :blot => if left.size > 0 { offer(one) }
+    :smear => {
+      offer(Step { ..one, characters: 0 })
+      if left.size > 0 { offer(Step { ..one, marks: 0 }) }
+    }
+    :guess(guessed) => {
+      offer(Step { ..one, characters: 0, doubt: misreading_doubt })
+      actual = left.first() else return
+      offer(Step { ..one, doubt: guess_doubt(guessed, actual) })
+      offer(Step { ..one, marks: 0, doubt: misreading_doubt })
+      if left.size > 1 and run_together.has((actual, left[1], guessed)) {
+        offer(Step { ..one, characters: 2, doubt: lookalike_doubt })
+      }
+
+      if marks.get(done + 1)?.ink is some(:guess(next))
+          and run_together.has((guessed, next, actual)) {
+        offer(Step { ..one, marks: 2, doubt: lookalike_doubt })
+      }
+    }
+  }
+}
+
+// The least doubtful way to some point, and the step that it ends with.
+data Route { doubt: Int, last: Step }
+
+// `readings` has what each mark turns out to be.
+pub data Alignment { doubt: Int, readings: List<Text> }
+
+// Finds the least doubtful way to read the marks as the text. There's one just if they fit it.
+pub fn align(marks: [Mark], text: [Char]) -> Alignment? {
+  width = text.size + 1
+  var routes: List<Route?> = List.filled((marks.size + 1) * width, none)
+  routes[0] = Route { doubt: 0, last: Step { marks: 0, characters: 0, doubt: 0, owner: 0 } }
+  for done in 0..=marks.size {
+    for size in 0..=text.size {
+      so_far = routes[done * width + size]?.doubt else continue
+      each_step(marks, done, text, size, step => {
+        edit best = routes[(done + step.marks) * width + size + step.characters]
+        doubt = so_far + step.doubt
+        if best is none or (best is some(route) and doubt < route.doubt) {
+          best = Route { doubt, last: step }
+        }
+      })
+    }
+  }
+
+  doubt = try routes[routes.size - 1]?.doubt
+  var readings = List.filled(marks.size, Text()), at = routes.size - 1
+  while at > 0 {
+    step = routes[at]?.last else panic("each step starts from a point that was reached")
+    for character in reverse text[at % width - step.characters..at % width] {
+      readings[step.owner].insert(0, "{character}")
+    }
+
+    at -= step.marks * width + step.characters
+  }
+
+  Alignment { doubt, readings }
+}
