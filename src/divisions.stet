@@ -1,10 +1,12 @@
 // The plausible ways to divide a label into the parts of an address.
 import unicode
 import ./address { Field, Parts }
+import ./fit
 import ./label { Label, Mark }
 
-// A field has no marks if it's torn off, or nothing but a smear.
-pub data Division { fields: Parts<List<Mark>> }
+// A field has no marks if it's torn off, or nothing but a smear. `apartment` has the marks after a
+// word such as Apt, and none if there's no such word.
+pub data Division { fields: Parts<List<Mark>>, apartment: List<Mark> = [] }
 
 // The number may come before or after the street, and the postal code before or after the town.
 const layouts: List<List<Field>> = [
@@ -14,11 +16,58 @@ const layouts: List<List<Field>> = [
   [:street, :building, :postcode, :town],
 ]
 
+const apartment_words: List<Text> = ["APT", "APT.", "APARTMENT", "FLAT", "SUITE", "UNIT", "#"]
+
 pub fn divide(scraps: Label) -> List<Division> {
   var found = Set<Division>()
-  blank = Division { fields: Parts { building: [], street: [], town: [], postcode: [] } }
-  for layout in layouts { assign([], scraps.phrases, layout, blank, edit found) }
+  fields = Parts<List<Mark>> { building: [], street: [], town: [], postcode: [] }
+  for (apartment, phrases) in apartment_choices(scraps.phrases) {
+    for layout in layouts {
+      assign([], phrases, layout, Division { fields, apartment }, edit found)
+    }
+  }
+
   found.keys()
+}
+
+// Each way to lift an apartment number out of the phrases, with the phrases that remain. The first
+// lifts nothing, since "Flat Rock Road" has no apartment.
+fn apartment_choices(phrases: [List<Mark>]) -> List<(List<Mark>, List<List<Mark>>)> {
+  var choices: List<(List<Mark>, List<List<Mark>>)> = [([], copy phrases)]
+  for index, phrase in phrases {
+    for start in 0..phrase.size {
+      if start > 0 and not phrase[start - 1].is_gap() { continue }
+      (number, after) = apartment_at(phrase[start..]) else continue
+      around: List<List<Mark>> = [copy phrase[..max(start - 1, 0)], copy after]
+      remaining =
+        phrases[..index] + around.filter(part => not part.is_empty()) + phrases[index + 1..]
+      choices.push((copy number, remaining))
+    }
+  }
+
+  choices
+}
+
+// If the marks begin with "Apt 3", "Apt #3" or "#3", returns the number and the words after it.
+fn apartment_at(marks: [Mark]) -> ([Mark], [Mark])? {
+  (first, after_first) = first_word(marks)
+  if is_hash_number(first) { return (first[1..], after_first) }
+  if after_first.is_empty() or not announces_apartment(first) { return none }
+  (second, after_second) = first_word(after_first)
+  (if is_hash_number(second) { second[1..] } else { second }, after_second)
+}
+
+fn first_word(marks: [Mark]) -> ([Mark], [Mark]) {
+  gap = marks.find_where(mark => mark.is_gap()) else return (marks, marks[marks.size..])
+  (marks[..gap], marks[gap + 1..])
+}
+
+fn is_hash_number(word: [Mark]) -> Bool { word.size > 1 and word[0].seen() == '#' }
+
+// A word that's wholly unreadable doesn't count, or any number after it could become an apartment.
+fn announces_apartment(word: [Mark]) -> Bool {
+  word.any(mark => mark.is_legible())
+    and apartment_words.any(known => fit.fits(fit.trusting(word), known.char_list()))
 }
 
 // Adds each way to give the rest of a phrase, and the later phrases, to the fields that are left.

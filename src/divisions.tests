@@ -41,17 +41,42 @@ test "a field stays inside its phrase" {
   expect divisions_of("Ann Lee\n12 Mill Lane\nAshford\n4021").is_empty()
 }
 
-type Key = letter | digit | space | comma | question | star | guess
+// The apartments of the divisions that find 12 Mill Lane, Ashford.
+fn apartments_of(typed: Str) -> Text {
+  divide(label.parse(typed))
+    .filter(
+      division => as_typed(division.fields.street) == "MILL LANE"
+        and as_typed(division.fields.building) == "12"
+    )
+    .filter(division => as_typed(division.fields.town) == "ASHFORD")
+    .map(division => as_typed(division.apartment))
+    .join("|")
+}
+
+test apartments_of {
+  "Flat 3, 12 Mill Lane, Ashford, 4021"  => "3"
+  "12 Mill Lane Apt. #3B Ashford 4021"   => "3B"
+  "12 Mill Lane #1?, Ashford, 4021"      => "1?"
+  "12 Mill Lane, A?[t] *, Ashford, 4021" => "*"
+  "12 Mill Lane, ??? 3, Ashford, 4021"   => ""
+}
+
+test "a street may be named Flat" {
+  expect divisions_of("12 Flat Rock Road, Ashford").has("12/FLAT ROCK ROAD/ASHFORD/")
+}
+
+type Key = hash | letter | digit | space | comma | question | star | guess
 type Keys = List<Key> where it.size <= 14
 
-test "a division has each mark once, apart from gaps and smears" (keys: Keys) {
-  typed = keys.map(key => ["a", "1", " ", ",", "?", "*", "[b]"][Int(key)]).join("")
-  scraps = label.parse("a" + typed)
+test "a division has each mark once, apart from gaps, smears and a #" (keys: Keys) {
+  typed = keys.map(key => ["#", "x", "1", " ", ",", "?", "*", "[b]"][Int(key)]).join("")
+  scraps = label.parse("x" + typed)
   for division in divide(scraps) {
-    used = Field.all.flat_map(field => copy division.fields.get(field))
+    used = Field.all.flat_map(field => copy division.fields.get(field)) + division.apartment
     for mark in scraps.phrases.join([]) {
       if not mark.is_gap() and mark.ink is not :smear {
-        expect used.count(other => other == mark) == 1
+        may_announce = mark.seen() == '#' and not division.apartment.is_empty()
+        expect used.count(other => other == mark) == 1 or (may_announce and not used.has(mark))
       }
     }
   }
