@@ -1,4 +1,6 @@
-// The four parts of an address.
+// The parts of an address, and a building as the directory lists it.
+import json { Json }
+import time
 
 pub table Field | title: Str {
   building      | "building number"
@@ -20,3 +22,23 @@ pub fn Parts.get(self, field: Field) -> edit T {
 }
 
 pub type Address = Parts<Text>
+
+pub fn line(address: Address) -> Text {
+  "{address.building} {address.street}, {address.town} {address.postcode}"
+}
+
+// A building with no apartments takes mail at its door.
+pub data Building is Json {
+  number: Text,
+  street: Text,
+  town: Text,
+  postcode: Text,
+  apartments: List<Text> = [],
+}
+
+pub fn Building.address(self) -> Address {
+  Parts { building: @number, street: @street, town: @town, postcode: @postcode }
+}
+
+// An address that a building has, or had until some date.
+pub data Form { address: Address, until: time.Date? = none }

@@ -23,7 +23,7 @@ pub fn divide(scraps: Label) -> List<Division> {
   fields = Parts<List<Mark>> { building: [], street: [], town: [], postcode: [] }
   for (apartment, phrases) in apartment_choices(scraps.phrases) {
     for layout in layouts {
-      assign([], phrases, layout, Division { fields, apartment }, edit found)
+      assign([], phrases, layout, Division { fields: copy fields, apartment }, edit found)
     }
   }
 

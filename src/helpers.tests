@@ -1,5 +1,8 @@
 // Helpers that the tests of several modules share.
 import unicode
+import ./address { Building, Form }
+import ./candidates { Candidate }
+import ./divisions
 import ./label { Mark }
 
 // The marks of a label that has one phrase.
@@ -51,4 +54,24 @@ pub fn marks_from(typed: [Typed]) -> List<Mark> {
 
 pub fn text_from(letters: [Letter]) -> Text {
   "A" + letters.map(letter => letter.name.upper_ascii()).join("")
+}
+
+// Reads "12/Mill Lane/Ashford/4021", with any apartments after further slashes.
+pub fn building_at(written: Str) -> Building {
+  parts = written.split('/').map(part => copy part)
+  Building {
+    number: parts[0],
+    street: parts[1],
+    town: parts[2],
+    postcode: parts[3],
+    apartments: copy parts[4..],
+  }
+}
+
+// Ranks buildings that have never had another address.
+pub fn ranked_for(typed: Str, buildings: [Str]) -> List<Candidate> {
+  all_divisions = divisions.divide(label.parse(typed))
+  candidates.rank(buildings.map(written => building_at(written)).filter_map(building => {
+    candidates.weigh(building, [Form { address: building.address() }], all_divisions)
+  }))
 }

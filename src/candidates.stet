@@ -1,0 +1,162 @@
+// Sets a building beside the label: whether it could be the destination, and with how much doubt.
+import ./address { Address, Building, Field, Form }
+import ./divisions { Division }
+import ./fit
+import ./handwriting
+import ./label { Ink, Mark, capitals }
+
+// A current address ranks ahead of a former one, but not by enough to settle anything.
+const former_address_doubt = 1
+
+pub type Apartment = not_needed | known(Text) | unknown
+
+// `form` and `division` are the least doubtful way in which the label is this building's.
+pub data Candidate {
+  building: Building,
+  form: Form,
+  division: Division,
+  doubt: Int,
+  apartment: Apartment,
+}
+
+spec fn part_agrees(marks: [Mark], text: Str) -> Bool {
+  marks.is_empty() or fit.spells(marks, capitals(text))
+}
+
+spec fn agrees(division: Division, written: Address, apartments: [Text]) -> Bool {
+  part_agrees(division.fields.building, written.building)
+    and part_agrees(division.fields.street, written.street)
+    and part_agrees(division.fields.town, written.town)
+    and part_agrees(division.fields.postcode, written.postcode)
+    and (division.apartment.is_empty()
+      or any number in apartments { part_agrees(division.apartment, number) })
+}
+
+// The clerk read this number in full, and was sure of every character.
+spec fn was_read(marks: [Mark], number: Str) -> Bool {
+  marks.size > 0
+    and marks.size == capitals(number).size
+    and every at in 0..marks.size { marks[at].ink == :certain(capitals(number)[at]) }
+}
+
+// `forms` has every address that the building has had.
+pub fn weigh(building: Building, forms: [Form], all_divisions: [Division]) -> Candidate? {
+  // The certain characters match one of the building's addresses.
+  claim if result is some(found) {
+    found.building == building
+      and forms.has(found.form)
+      and all_divisions.has(found.division)
+      and agrees(found.division, found.form.address, building.apartments)
+  }
+
+  // A building is only ruled out if they match none.
+  claim if result is none {
+    every form in forms {
+      every division in all_divisions { not agrees(division, form.address, building.apartments) }
+    }
+  }
+
+  // An apartment number is never invented.
+  claim if result is some(found) and found.apartment is :known(number) {
+    building.apartments.has(number) and was_read(found.division.apartment, number)
+  }
+
+  claim if result is some(found) {
+    (found.apartment is :not_needed) == building.apartments.is_empty()
+  }
+
+  ways = forms.flat_map(
+    form => all_divisions
+      .filter(division => is_possible(division, form.address, building.apartments))
+      .map(division => (form, division))
+  )
+  (form, division) =
+    try ways.min_by(((form, division)) => doubt(division, form, building.apartments))
+
+  // If the same digits could as well be the building's number, they don't name an apartment.
+  is_undisputed = ways.all(((_, other)) => other.apartment == division.apartment)
+  apartment: Apartment = if building.apartments.is_empty() {
+    :not_needed
+  } else if is_undisputed
+      and apartment_read(division.apartment, building.apartments) is some(number) {
+    :known(number)
+  } else {
+    :unknown
+  }
+
+  Candidate {
+    building,
+    form,
+    division,
+    doubt: doubt(division, form, building.apartments),
+    apartment,
+  }
+}
+
+fn is_possible(division: Division, written: Address, apartments: [Text]) -> Bool {
+  claim result == agrees(division, written, apartments)
+
+  part_fits(division.fields.building, written.building)
+    and part_fits(division.fields.postcode, written.postcode)
+    and part_fits(division.fields.street, written.street)
+    and part_fits(division.fields.town, written.town)
+    and (division.apartment.is_empty()
+      or apartments.any(number => part_fits(division.apartment, number)))
+}
+
+fn part_fits(marks: [Mark], text: Str) -> Bool {
+  claim result == part_agrees(marks, text)
+
+  marks.is_empty() or fit.fits(marks, capitals(text))
+}
+
+fn apartment_read(marks: [Mark], apartments: [Text]) -> Text? {
+  claim if result is some(number) { apartments.has(number) and was_read(marks, number) }
+
+  if marks.is_empty() { return none }
+  inks = marks.map(mark => mark.ink)
+  apartments.first_where(
+    number => inks == capitals(number).map(character => Ink.certain(character))
+  )
+}
+
+// The division has to be possible for this form.
+fn doubt(division: Division, form: Form, apartments: [Text]) -> Int {
+  var total = if form.until is none { 0 } else { former_address_doubt }
+  for field in Field.all {
+    total += part_doubt(division.fields.get(field), form.address.get(field))
+      else panic("marks that fit have an alignment")
+  }
+
+  if not division.apartment.is_empty() {
+    total += apartments.filter_map(number => part_doubt(division.apartment, number)).min()
+      else panic("some apartment fits")
+  }
+
+  total
+}
+
+fn part_doubt(marks: [Mark], text: Str) -> Int? {
+  if not marks.any(mark => mark.ink is :guess(_)) {
+    return if part_fits(marks, text) { 0 } else { none }
+  }
+
+  handwriting.align(marks, capitals(text))?.doubt
+}
+
+// Puts the least doubtful first, and otherwise sorts as a street is walked.
+pub fn rank(take found: List<Candidate>) -> List<Candidate> {
+  claim is_permutation(result, old found)
+
+  found.sort_by(
+    one => (
+      one.doubt,
+      one.building.town[..],
+      one.building.street[..],
+      one.building.number.size,
+      one.building.number[..],
+      one.building.postcode[..],
+    )
+  )
+  found
+}

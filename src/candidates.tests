@@ -1,0 +1,57 @@
+import time
+import ./helpers { building_at, ranked_for }
+
+fn ranking(typed: Str) -> Text {
+  street: [Str] = [
+    "170/Mill Lane/Ashford/4021",
+    "14/Mill Lane/Ashford/4021",
+    "11/Mill Lane/Ashford/4021",
+    "17/Mill Lane/Ashford/4021",
+    "17/Hill Lane/Ashford/4022",
+  ]
+  ranked_for(typed, street)
+    .map(one => "{one.building.number} {one.building.street}={one.doubt}")
+    .join(", ")
+}
+
+test ranking {
+  "17 mill lane ashford 4021" => "17 Mill Lane=0"
+  "17 ?ill Lane"              => "17 Hill Lane=0, 17 Mill Lane=0"
+  "1[7] Mill Lane"            => "17 Mill Lane=0, 11 Mill Lane=2, 14 Mill Lane=5, 170 Mill Lane=5"
+  "~17 Mil Lane\n402?"        => "17 Mill Lane=5, 11 Mill Lane=7, 17 Hill Lane=10, 14 Mill Lane=10, 170 Mill Lane=10"
+  "17 Mill Lane 4022"         => ""
+  "17 Mill Lane Apt 1"        => ""
+}
+
+fn apartment_for(typed: Str) -> Apartment? {
+  ranked_for(typed, ["3/Mill Lane/Ashford/4021/3/12/4b"]).first()?.apartment
+}
+
+test apartment_for {
+  "3 Mill Lane Apt 12"   => :known("12")
+  "Flat 4B, * Mill Lane" => :known("4b")
+  "3 Mill Lane"          => :unknown
+  "3 Mill Lane Apt 1?"   => :unknown
+  "3 Mill Lane Apt 12*"  => :unknown
+  "3 Mill Lane Apt [3]"  => :unknown
+  "3 Mill Lane Apt 7"    => none
+  "Mill* *a* 3"          => :unknown
+}
+
+test "a label can't mix a current address with a former one" {
+  building = building_at("14/Harbour Way/Ashford/4021")
+  forms = [
+    Form { address: building.address() },
+    Form {
+      address: building_at("12/Dock Road/Ashford/4021").address(),
+      until: time.Date.of(1998, 4, 1),
+    },
+  ]
+  for (typed, expected) in [
+    ("14 Harbour Way", some(0)),
+    ("12 Dock Road", some(1)),
+    ("14 Dock Road", none),
+  ] {
+    expect weigh(building, forms, divisions.divide(label.parse(typed)))?.doubt == expected
+  }
+}
