@@ -23,10 +23,6 @@ pub fn Parts.get(self, field: Field) -> edit T {
 
 pub type Address = Parts<Text>
 
-pub fn line(address: Address) -> Text {
-  "{address.building} {address.street}, {address.town} {address.postcode}"
-}
-
 // A building with no apartments takes mail at its door.
 pub data Building is Json {
   number: Text,

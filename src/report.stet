@@ -1,0 +1,91 @@
+// What the clerk is shown.
+import printf
+import ./candidates { Candidate }
+import ./spots { Spot }
+import ./verdict { Verdict }
+
+// `unread` describes each list that wasn't read in full. Each table has at most `top` rows.
+pub fn write(decision: Verdict, ranked: [Candidate], unread: [Text], top: Size) -> Text {
+  sections = [
+    [headline(decision, ranked)] + bullets(unread, top),
+    ranking(ranked, top),
+    advice(ranked, top),
+  ]
+
+  // The addresses come from other people's servers, so they may hold anything.
+  sections
+    .filter(lines => not lines.is_empty())
+    .map(lines => lines.map(line => printf.replace_control_chars(line) + "\n").join(""))
+    .join("\n")
+}
+
+fn headline(decision: Verdict, ranked: [Candidate]) -> Text {
+  reason: Text = match decision {
+    :deliver => return "Deliver to: {destination(ranked[0])}"
+    :lists_unread => "some lists weren't read in full."
+    :nothing_fits => "no address fits the certain characters."
+    :too_doubtful => "even the best address needs too many guesses to be wrong."
+    :too_close => "no address clearly leads."
+    :apartment_unknown => "the building is clear, but the label doesn't show which apartment."
+  }
+
+  "No recommendation: {reason}"
+}
+
+// Always the current address, with an apartment only if the clerk read it.
+fn destination(candidate: Candidate) -> Text {
+  building = candidate.building
+  apartment: Text = if candidate.apartment is :known(number) { ", Apt {number}" } else { "" }
+  "{building.number} {building.street}{apartment}, {building.town} {building.postcode}"
+}
+
+fn bullets(unread: [Text], top: Size) -> List<Text> {
+  unread.first_items(top).map(line => "  - {line}") + overflow(unread.size, top)
+}
+
+fn ranking(ranked: [Candidate], top: Size) -> List<Text> {
+  if ranked.is_empty() { return [] }
+  var lines: List<Text> = ["Rank  Doubt  Address"]
+  for at, candidate in ranked.first_items(top) {
+    var line =
+      "{"{at + 1}".pad_start(4)}  {"{candidate.doubt}".pad_start(5)}  {destination(candidate)}"
+    if candidate.form.until is some(date) {
+      line += " (was {candidate.form.address.building} {candidate.form.address.street} until {date})"
+    }
+
+    if candidate.apartment is :unknown { line += " (apartment unknown)" }
+    lines.push(line)
+  }
+
+  lines + overflow(ranked.size, top)
+}
+
+fn advice(ranked: [Candidate], top: Size) -> List<Text> {
+  if ranked.size < 2 { return [] }
+  clue =
+    spots.best_clue(ranked) else return ["No unreadable spot tells the leading addresses apart."]
+  var lines: List<Text> = ["Look again at {spot_name(clue.spot)}:"]
+  for outcome in clue.outcomes.first_items(top) {
+    reading: Text = if outcome.reading.is_empty() { "nothing" } else { "\"{outcome.reading}\"" }
+    others: Text = if outcome.positions.size > 1 {
+      ", or {outcome.positions.size - 1} more"
+    } else {
+      ""
+    }
+
+    lines.push("  {reading} points to {destination(ranked[outcome.positions[0]])}{others}")
+  }
+
+  lines + overflow(clue.outcomes.size, top)
+}
+
+fn spot_name(spot: Spot) -> Text {
+  match spot {
+    :marked(mark) => "line {mark.place.line}, column {mark.place.column}"
+    :missing(field) => "where the {field.title} should be"
+  }
+}
+
+fn overflow(size: Size, top: Size) -> List<Text> {
+  if size > top { ["  and {size - top} more"] } else { [] }
+}
