@@ -16,6 +16,9 @@ pub type Extent =
 // `total` is how many items the server first said that there were.
 pub data Listing<T> { items: List<T>, total: Size, extent: Extent }
 
+// How many calls a server gets from us at a time.
+pub const calls_at_once = 4
+
 // Both servers are only asked questions, so a call that fails can simply be made again.
 pub fn client(url: Url) -> web.Client {
   web.Client { site: web.site(url), retry: web.Retry { max_attempts: 3 } }

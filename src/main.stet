@@ -1,4 +1,61 @@
+import cli
+import error
 import io
-import ./label
+import settings
+import ./address { Form }
+import ./candidates
+import ./directory
+import ./divisions
+import ./label { Label }
+import ./report
+import ./search
+import ./verdict
 
-fn main() { _ = label.parse(io.read_stdin().utf8_lossy()) }
+// Works from the scraps of a damaged mailing label to a deliverable address.
+//
+// Type the label's address lines, without the name. Write ? for one unreadable character, * for an
+// unreadable stretch, [brackets] around a guess, and ~ at the start of a line that's all guesses.
+//
+// DIRECTORY_URL says where the address directory is.
+data Options {
+  file: cli.File?,            // the label, or standard input if it's left out
+  top: Positive = 10,         // show N addresses
+  max_rows: Positive = 5000,  // read about N rows from a server at most
+}
+
+Options is cli.Cli { file as "FILE" }
+
+type Positive = Size where it >= 1
+
+const recommended: u8 = 0
+const not_recommended: u8 = 1
+const bad_input: u8 = 2
+const server_failed: u8 = 3
+
+fn main() -> u8 {
+  options = cli.read<Options>("half-an-address") catch e { return cli.report(e) }
+  server = connect() catch e { return io.report(bad_input, "half-an-address: {e}") }
+  scraps = read_label(options.file) catch e { return io.report(bad_input, "half-an-address: {e}") }
+
+  all_divisions = divisions.divide(scraps)
+  findings = search.run(server, all_divisions, options.max_rows)
+  ranked = candidates.rank(findings.buildings.filter_map(building => {
+    candidates.weigh(building, [Form { address: building.address() }], all_divisions)
+  }))
+
+  decision = verdict.decide(ranked, findings.unread.size)
+
+  unread = findings.unread.map(list => list.describe())
+  Console.print(report.write(decision, ranked, unread, options.top).trim_end())
+  if decision is :deliver { return recommended }
+  if findings.unread.any(list => list.is_server_fault()) { server_failed } else { not_recommended }
+}
+
+fn connect() -> directory.Directory {
+  directory.at(settings.url("DIRECTORY_URL") else fail error.other("DIRECTORY_URL isn't set"))
+}
+
+fn read_label(file: cli.File?) -> Label {
+  bytes = io.reader_or_stdin(file?.path()).read_all()
+  label.parse(bytes.utf8() else fail error.other("the label isn't UTF-8"))
+}

@@ -1,0 +1,69 @@
+// The servers as they behave on a good day, written from the API's description.
+import json
+import server/scenarios { FakeResponse, PeerRequest, Peers }
+import ./address { Building }
+import ./helpers { building_at, server_matches }
+
+pub shared type Servers {
+  pub buildings: List<Building> = [],
+  pub counted: List<Text> = [],  // each search that was counted, such as "street=MILL*"
+  pub listed: List<Text> = [],   // each search whose first page was fetched
+  pub rows_sent: Int = 0,
+  pub overcount: Int = 0,  // added to each count that isn't 0
+}
+
+const page_size = 7
+
+pub fn Servers.add(edit self, written: Str) { @buildings.push(building_at(written)) }
+
+pub fn Servers.miscount(edit self) { @overcount = 1 }
+
+pub Servers is Peers {
+  fn respond(edit self, request: PeerRequest) -> FakeResponse {
+    terms = ["number", "street", "town", "postcode"].filter_map(name => {
+      request.query.get(name).map(pattern => "{name}={pattern}")
+    })
+
+    search = terms.join("&")
+    expect terms.size <= 2
+
+    found = @buildings.filter(building => {
+      allows(request, "number", building.number)
+        and allows(request, "street", building.street)
+        and allows(request, "town", building.town)
+        and allows(request, "postcode", building.postcode)
+    })
+
+    match request.route {
+      ["GET", "count"] => {
+        @counted.push(search)
+        size = if found.is_empty() { 0 } else { found.size + @overcount }
+        FakeResponse { body: json.object().put("count", size).finish() }
+      }
+      ["GET", "addresses"] => {
+        expect @counted.has(search)  // No list is fetched before it has been counted.
+        if not request.query.has("after") { @listed.push(search) }
+        (reply, rows) = page(request, found.map(building => json.encode(building)))
+        @rows_sent += rows
+        reply
+      }
+      else => FakeResponse { status: 404 }
+    }
+  }
+}
+
+fn allows(request: PeerRequest, name: Str, value: Str) -> Bool {
+  server_matches(request.query.get(name) else "*", value)
+}
+
+// Returns the page that's asked for, and how many rows it has.
+fn page(request: PeerRequest, rows: [Text]) -> (FakeResponse, Int) {
+  start = (request.query.get("after") else "0").to_int() else panic("a bad cursor")
+  limit = request.query.get("limit")?.to_int() else panic("no limit")
+  expect limit > 0
+
+  end = min(start + min(limit, page_size), rows.size)
+  var body = json.object().put("total", rows.size).raw_list("items", rows[start..end])
+  if end < rows.size { body = body.put("next", "{end}") }
+  (FakeResponse { body: body.finish() }, end - start)
+}

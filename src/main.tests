@@ -1,0 +1,124 @@
+// These tests run the real main against fake servers, on a simulated network and clock.
+import server/scenarios {
+  Behavior, CommandResult, Peers, peer_address, run_command, set_peer, set_peer_behavior,
+  write_file,
+}
+import ./fakes { Servers }
+
+with scenarios
+with Peers = Servers {}
+
+fn with_servers(story: fn()) {
+  variables: [Str] = ["DIRECTORY_URL={peer_address("directory")}"]
+  scenarios.run(main, autostart: false, settings: variables, story)
+}
+
+// Two towns, each with the same three streets of 25 houses, and one block of apartments.
+fn with_towns(story: fn()) {
+  for (town, postcode) in [("Ashford", "4021"), ("Oxford", "7300")] {
+    for street in ["Mill Lane", "Hill Lane", "Harbour Way"] {
+      for number in 1..=25 { Peers.add("{number}/{street}/{town}/{postcode}") }
+    }
+  }
+
+  Peers.add("5/Quay Street/Ashford/4022/1/2/12")
+  with_servers(story)
+}
+
+fn recover(typed: Str, options: Str = "") -> CommandResult { run_command(options, input: typed) }
+
+// The exit code and the first line.
+fn outcome(typed: Str, options: Str = "") -> Text {
+  run = recover(typed, options)
+  "{run.exit_code} {run.stdout.cut('\n').0}"
+}
+
+const unread = "No recommendation: some lists weren't read in full."
+
+test "a damaged label is recovered from one narrow list" {
+  with_towns(() => {
+    expect outcome("24 M?ll L*\n*ford 40??") == "0 Deliver to: 24 Mill Lane, Ashford 4021"
+    expect Peers.listed == ["number=24"] and Peers.rows_sent == 6
+    expect Set.of(Peers.counted).size == Peers.counted.size
+  })
+}
+
+test "two fields are searched together when each alone is broad" {
+  with_towns(() => {
+    expect recover("1? Mill Lane, Oxford", "--top 2") == CommandResult {
+      exit_code: 1,
+      stdout: """
+        No recommendation: no address clearly leads.
+
+        Rank  Doubt  Address
+           1      0  10 Mill Lane, Oxford 7300
+           2      0  11 Mill Lane, Oxford 7300
+          and 8 more
+
+        Look again at line 1, column 2:
+          "0" points to 10 Mill Lane, Oxford 7300
+          "1" points to 11 Mill Lane, Oxford 7300
+          and 8 more
+
+        """,
+    }
+
+    expect Peers.listed == ["number=1?&street=MILL LANE"]
+  })
+}
+
+test "a label that counts rule out fetches nothing" {
+  with_towns(() => {
+    expect outcome("99 Mill Lane") == "1 No recommendation: no address fits the certain characters."
+    expect Peers.listed.is_empty()
+  })
+}
+
+test "nothing is recommended unless the rival lists were read in full" {
+  with_towns(() => {
+    expect outcome("[20] Mill Lane, Oxford", "--max-rows 25")
+      == "0 Deliver to: 20 Mill Lane, Oxford 7300"
+    expect outcome("[20] Mill Lane, Oxford", "--max-rows 24") == "1 {unread}"
+
+    Peers.miscount()
+    expect outcome("20 Mill Lane, Oxford") == "3 {unread}"
+  })
+}
+
+test "a directory that fails, or talks nonsense, is reported" {
+  with_towns(() => {
+    path = each("/count", "/addresses")
+    set_peer_behavior(
+      "directory",
+      each(
+        Behavior { path, response: :status(503) },
+        Behavior { path, response: :status(404) },
+        Behavior { path, delay: 1m },
+        Behavior { path, body: "<html>" },
+        Behavior { path, body: `{"count":-1,"total":-1,"items":[]}` },
+      ),
+    )
+    run = recover("20 Mill Lane, Oxford")
+    expect run.exit_code == 3 and run.stdout.starts_with("{unread}\n  - the directory failed: ")
+  })
+}
+
+test "the label may be in a file" {
+  with_towns(() => {
+    write_file("label.txt", "Flat 12\nQuay St*\n")
+    expect outcome("", "label.txt") == "0 Deliver to: 5 Quay Street, Apt 12, Ashford 4022"
+  })
+}
+
+test "bad input is refused before any call" {
+  with_servers(() => {
+    expect recover("1[2") == CommandResult {
+      exit_code: 2,
+      stderr: "half-an-address: line 1, column 2: this [ isn't closed on its line\n",
+    }
+
+    expect run_command("", input: [0xff]).exit_code == 2
+    expect recover("12 Mill Lane", each("missing.txt", "--top 0", "DIRECTORY_URL=")).exit_code == 2
+    expect Peers.counted.is_empty()
+  })
+}
