@@ -85,6 +85,33 @@ test "nothing is recommended unless the rival lists were read in full" {
   })
 }
 
+test "when a list is too long, the guesses are followed up, though nothing is recommended" {
+  with_towns(() => {
+    run = recover("~20 Mill Lone\n~Oxford", "--max-rows 30 --top 1")
+    expect run.exit_code == 1 and run.stdout.starts_with("""
+      {unread}
+        - too many to read: the whole directory (151 addresses)
+
+      Rank  Doubt  Address
+         1      2  20 Mill Lane, Oxford 7300
+      """)
+    expect Peers.rows_sent <= 30
+  })
+}
+
+test "one fitting address in the start of a list isn't recommended" {
+  with_towns(() => {
+    expect recover("Mill Lane, Oxford", "--max-rows 1").stdout == """
+      {unread}
+        - too many to read: street MILL LANE and town OXFORD (25 addresses)
+
+      Rank  Doubt  Address
+         1      0  1 Mill Lane, Oxford 7300
+
+      """
+  })
+}
+
 test "a directory that fails, or talks nonsense, is reported" {
   with_towns(() => {
     path = each("/count", "/addresses")

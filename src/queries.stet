@@ -68,7 +68,7 @@ pub fn covers(search: Query, query: Query) -> Bool {
 
 pub fn describe(query: Query) -> Text {
   used = fields_used(query)
-  if used.is_empty() { return "every address" }
+  if used.is_empty() { return "the whole directory" }
   used.map(field => "{field.title} {query.get(field)}").join(" and ")
 }
 

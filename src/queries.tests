@@ -16,7 +16,7 @@ test "each search covers its query, and uses at most two fields" {
 
 test "a label that's all guesses can only be covered by the whole directory" {
   query = of(division_of("~12, Mill Lane"))
-  expect singles(query).map(search => describe(search)) == ["every address"]
+  expect singles(query).map(search => describe(search)) == ["the whole directory"]
     and pairs(query).is_empty()
 }
 
