@@ -8,6 +8,13 @@ import ./label { Label, Mark }
 // word such as Apt, and none if there's no such word.
 pub data Division { fields: Parts<List<Mark>>, apartment: List<Mark> = [] }
 
+// The division with each guess taken at its word.
+pub fn Division.trusting(self) -> Division {
+  var trusted = self
+  for field in Field.all { trusted.fields.get(field) = fit.trusting(@fields.get(field)) }
+  trusted
+}
+
 // The number may come before or after the street, and the postal code before or after the town.
 const layouts: List<List<Field>> = [
   [:building, :street, :town, :postcode],

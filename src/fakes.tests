@@ -2,10 +2,12 @@
 import json
 import server/scenarios { FakeResponse, PeerRequest, Peers }
 import ./address { Building }
+import ./history { Street }
 import ./helpers { building_at, server_matches }
 
 pub shared type Servers {
   pub buildings: List<Building> = [],
+  pub streets: List<Street> = [],
   pub counted: List<Text> = [],  // each search that was counted, such as "street=MILL*"
   pub listed: List<Text> = [],   // each search whose first page was fetched
   pub rows_sent: Int = 0,
@@ -16,10 +18,14 @@ const page_size = 7
 
 pub fn Servers.add(edit self, written: Str) { @buildings.push(building_at(written)) }
 
+pub fn Servers.add_past(edit self, street: Street) { @streets.push(street) }
+
 pub fn Servers.miscount(edit self) { @overcount = 1 }
 
 pub Servers is Peers {
   fn respond(edit self, request: PeerRequest) -> FakeResponse {
+    if request.peer == "history" { return changed_streets(request, @streets) }
+
     terms = ["number", "street", "town", "postcode"].filter_map(name => {
       request.query.get(name).map(pattern => "{name}={pattern}")
     })
@@ -50,6 +56,18 @@ pub Servers is Peers {
       else => FakeResponse { status: 404 }
     }
   }
+}
+
+fn changed_streets(request: PeerRequest, streets: [Street]) -> FakeResponse {
+  if request.route != ["GET", "streets"] { return FakeResponse { status: 404 } }
+  found = streets.filter(street => {
+    names = street.changes.filter_map(change => change.former_name) + [street.name]
+    names.any(name => allows(request, "street", name))
+      and allows(request, "town", street.town)
+      and street.postcodes.any(postcode => allows(request, "postcode", postcode))
+  })
+
+  page(request, found.map(street => json.encode(street))).0
 }
 
 fn allows(request: PeerRequest, name: Str, value: Str) -> Bool {

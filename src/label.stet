@@ -49,6 +49,8 @@ pub fn capitals(text: Str) -> List<Char> {
   unicode.nfc(text).char_list().map(character => unicode.upper_char(character))
 }
 
+pub fn as_text(characters: [Char]) -> Text { characters.map(character => "{character}").join("") }
+
 pub fn parse(typed: Str) -> Label {
   var phrases = List<List<Mark>>()
   for index, line in typed.trim_prefix("\u{feff}").lines() {

@@ -2,9 +2,7 @@ import cli
 import error
 import io
 import settings
-import ./address { Form }
 import ./candidates
-import ./directory
 import ./divisions
 import ./label { Label }
 import ./report
@@ -16,7 +14,7 @@ import ./verdict
 // Type the label's address lines, without the name. Write ? for one unreadable character, * for an
 // unreadable stretch, [brackets] around a guess, and ~ at the start of a line that's all guesses.
 //
-// DIRECTORY_URL says where the address directory is.
+// DIRECTORY_URL says where the address directory is, and HISTORY_URL the server of street changes.
 data Options {
   file: cli.File?,            // the label, or standard input if it's left out
   top: Positive = 10,         // show N addresses
@@ -34,13 +32,13 @@ const server_failed: u8 = 3
 
 fn main() -> u8 {
   options = cli.read<Options>("half-an-address") catch e { return cli.report(e) }
-  server = connect() catch e { return io.report(bad_input, "half-an-address: {e}") }
+  urls = read_urls() catch e { return io.report(bad_input, "half-an-address: {e}") }
   scraps = read_label(options.file) catch e { return io.report(bad_input, "half-an-address: {e}") }
 
   all_divisions = divisions.divide(scraps)
-  findings = search.run(server, all_divisions, options.max_rows)
+  findings = search.run(urls, all_divisions, options.max_rows)
   ranked = candidates.rank(findings.buildings.filter_map(building => {
-    candidates.weigh(building, [Form { address: building.address() }], all_divisions)
+    candidates.weigh(building, findings.register.forms(building), all_divisions)
   }))
 
   decision = verdict.decide(ranked, findings.unread.size)
@@ -51,8 +49,11 @@ fn main() -> u8 {
   if findings.unread.any(list => list.is_server_fault()) { server_failed } else { not_recommended }
 }
 
-fn connect() -> directory.Directory {
-  directory.at(settings.url("DIRECTORY_URL") else fail error.other("DIRECTORY_URL isn't set"))
+fn read_urls() -> search.Urls {
+  search.Urls {
+    directory: settings.url("DIRECTORY_URL") else fail error.other("DIRECTORY_URL isn't set"),
+    history: settings.url("HISTORY_URL") else fail error.other("HISTORY_URL isn't set"),
+  }
 }
 
 fn read_label(file: cli.File?) -> Label {

@@ -1,17 +1,30 @@
 // These tests run the real main against fake servers, on a simulated network and clock.
+import json
 import server/scenarios {
   Behavior, CommandResult, Peers, peer_address, run_command, set_peer, set_peer_behavior,
   write_file,
 }
 import ./fakes { Servers }
+import ./history { Street }
 
 with scenarios
 with Peers = Servers {}
 
 fn with_servers(story: fn()) {
-  variables: [Str] = ["DIRECTORY_URL={peer_address("directory")}"]
+  variables: [Str] = [
+    "DIRECTORY_URL={peer_address("directory")}",
+    "HISTORY_URL={peer_address("history")}",
+  ]
   scenarios.run(main, autostart: false, settings: variables, story)
 }
+
+// Ashford's Harbour Way was Fish Row and then Dock Road, and two of its houses were renumbered.
+const harbour_way = `
+  {"name": "Harbour Way", "town": "Ashford", "postcodes": ["4021"], "changes": [
+    {"on": "1980-01-01", "former_name": "Fish Row"},
+    {"on": "1998-04-01", "former_name": "Dock Road"},
+    {"on": "2010-06-01", "moves": [{"from": "90", "to": "12"}, {"from": "12", "to": "14"}]}]}
+  `
 
 // Two towns, each with the same three streets of 25 houses, and one block of apartments.
 fn with_towns(story: fn()) {
@@ -22,6 +35,7 @@ fn with_towns(story: fn()) {
   }
 
   Peers.add("5/Quay Street/Ashford/4022/1/2/12")
+  Peers.add_past(json.decode<Street>(harbour_way))
   with_servers(story)
 }
 
@@ -127,6 +141,65 @@ test "a directory that fails, or talks nonsense, is reported" {
     )
     run = recover("20 Mill Lane, Oxford")
     expect run.exit_code == 3 and run.stdout.starts_with("{unread}\n  - the directory failed: ")
+  })
+}
+
+test "a former address is followed to the current one" {
+  with_towns(() => {
+    expect outcome("3 Dock Road") == "0 Deliver to: 3 Harbour Way, Ashford 4021"
+    expect outcome("90 Harb*, Ashford") == "0 Deliver to: 12 Harbour Way, Ashford 4021"
+    expect outcome("90, *, 4021") == "0 Deliver to: 12 Harbour Way, Ashford 4021"
+    expect recover("12 F?sh Row\n4021").stdout == """
+      Deliver to: 14 Harbour Way, Ashford 4021
+
+      Rank  Doubt  Address
+         1      1  14 Harbour Way, Ashford 4021 (was 12 Fish Row until 1980-01-01)
+
+      """
+    expect outcome("3 Dock Road, Oxford").starts_with("1 No recommendation: no address fits")
+  })
+}
+
+test "a number that has changed hands is too close to call" {
+  with_towns(() => {
+    expect recover("12 Harbour Way, Ashford").stdout == """
+      No recommendation: no address clearly leads.
+
+      Rank  Doubt  Address
+         1      0  12 Harbour Way, Ashford 4021
+         2      1  14 Harbour Way, Ashford 4021 (was 12 Harbour Way until 2010-06-01)
+
+      No unreadable spot tells the leading addresses apart.
+
+      """
+  })
+}
+
+test "without the whole history, current addresses are ranked but not recommended" {
+  with_towns(() => {
+    set_peer_behavior(
+      "history",
+      each(
+        Behavior { response: :status(500) },
+        Behavior { response: :status(404) },
+        Behavior { body: `{"total":1,"items":[]}` },
+      ),
+    )
+    run = recover("12 Harbour Way, Ashford")
+    expect run.exit_code == 3 and run.stdout.starts_with("{unread}\n  - the history server")
+    expect run.stdout.ends_with("   1      0  12 Harbour Way, Ashford 4021\n")
+  })
+}
+
+test "too many changed streets hold back a recommendation" {
+  with_towns(() => {
+    for name in ["Mill Road", "Mill Way"] {
+      Peers.add_past(Street { name, town: "Oxford", postcodes: ["7300"], changes: [] })
+    }
+
+    expect outcome("3, Mill *, Oxford", "--max-rows 2") == "0 Deliver to: 3 Mill Lane, Oxford 7300"
+    run = recover("3, Mill *, Oxford", "--max-rows 1")
+    expect run.exit_code == 1 and run.stdout.starts_with("{unread}\n  - too many changed streets")
   })
 }
 

@@ -2,7 +2,7 @@
 import ./address { Field, Parts }
 import ./divisions { Division }
 import ./fit
-import ./label { Mark }
+import ./label
 
 // A pattern for each field.
 pub type Query = Parts<Text>
@@ -17,22 +17,18 @@ const everything: Query = Parts {
 }
 
 // Describes every address that could fit the division.
-pub fn of(division: Division) -> Query { written(division, marks => fit.pattern(marks)) }
-
-// Describes those that fit it if every guess is right.
-pub fn trusting(division: Division) -> Query {
-  written(division, marks => fit.pattern(fit.trusting(marks)))
-}
-
-fn written(division: Division, pattern: fn([Mark]) -> Text) -> Query {
+pub fn of(division: Division) -> Query {
   var query = everything
   for field in Field.all {
     marks = division.fields.get(field)
-    if not marks.is_empty() { query.get(field) = pattern(marks) }
+    if not marks.is_empty() { query.get(field) = fit.pattern(marks) }
   }
 
   query
 }
+
+// The pattern for a name that's known in full.
+pub fn exactly(name: Str) -> Text { label.as_text(label.capitals(name)) }
 
 pub fn fields_used(query: Query) -> List<Field> {
   Field.all.filter(field => query.get(field) != anything)

@@ -3,7 +3,7 @@ fn division_of(typed: Str) -> Division { divisions.divide(label.parse(typed))[0]
 test "a query has the patterns of the fields that can be searched by" {
   division = division_of("[12], M[i]l? Lane, Ashford, 40*")
   expect describe(of(division)) == "street M*L? LANE and town ASHFORD and postal code 40*"
-  expect trusting(division).building == "12" and trusting(division).street == "MIL? LANE"
+  expect of(division.trusting()).building == "12" and of(division.trusting()).street == "MIL? LANE"
 }
 
 test "each search covers its query, and uses at most two fields" {

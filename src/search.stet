@@ -2,48 +2,113 @@
 import ./address { Building }
 import ./directory { Counted, Directory }
 import ./divisions { Division }
+import ./history { Register }
 import ./queries { Query }
+import ./renamings { Renamings }
 
 // A list this short is cheaper to read than to narrow down with more counts.
 const short_list = 20
 
 // Why a list that could hold a rival wasn't read in full.
-pub type Unread = too_long(Query, Size) | inconsistent(Query) | directory_failed(Text)
+pub type Unread =
+  | too_many_addresses(Query, Size)
+  | too_many_streets(Query)
+  | inconsistent(Server, Query)
+  | failed(Server, Text)
+
+pub table Server | title: Str {
+  directory      | "the directory"
+  history        | "the history server"
+}
 
 pub fn Unread.describe(self) -> Text {
   match self {
-    :too_long(search, size) => "too many to read: {queries.describe(search)} ({size} addresses)"
-    :inconsistent(search) => "the directory's pages didn't add up for {queries.describe(search)}"
-    :directory_failed(reason) => "the directory failed: {reason}"
+    :too_many_addresses(search, size) =>
+      "too many to read: {queries.describe(search)} ({size} addresses)"
+    :too_many_streets(search) => "too many changed streets to read for {queries.describe(search)}"
+    :inconsistent(server, search) =>
+      "{server.title}'s pages didn't add up for {queries.describe(search)}"
+    :failed(server, reason) => "{server.title} failed: {reason}"
   }
 }
 
-pub fn Unread.is_server_fault(self) -> Bool { self is not :too_long(_, _) }
+pub fn Unread.is_server_fault(self) -> Bool { self is :inconsistent(_, _) | :failed(_, _) }
 
-pub data Findings { buildings: Set<Building> = Set(), unread: Set<Unread> = Set() }
+pub data Findings { buildings: Set<Building>, register: Register, unread: Set<Unread> }
 
 type Search {
   directory: Directory,
+  renamings: Renamings,
   rows_left: Size,
   fetched: List<Query> = [],
-  findings: Findings = Findings {},
+  buildings: Set<Building> = Set(),
+  unread: Set<Unread> = Set(),
 }
 
-// Reads up to about `max_rows` addresses. If a server fails, it returns what it has found so far.
-pub fn run(take server: Directory, all_divisions: [Division], max_rows: Size) -> Findings {
-  var search = Search { directory: server, rows_left: max_rows }
-  search.find(all_divisions) catch e {
-    search.findings.unread.add(:directory_failed(e.operator_message()))
+pub data Urls { directory: Url, history: Url }
+
+// Reads about `max_rows` rows from each server at most. If one fails, it returns what it could
+// find.
+pub fn run(urls: Urls, all_divisions: [Division], max_rows: Size) -> Findings {
+  var search = Search {
+    directory: directory.at(urls.directory),
+    renamings: renamings.at(urls.history, max_rows),
+    rows_left: max_rows,
   }
 
-  search.findings
+  search.find(all_divisions) catch e {
+    search.unread.add(:failed(:directory, e.operator_message()))
+  }
+
+  Findings {
+    buildings: search.buildings,
+    register: search.renamings.register,
+    unread: search.unread,
+  }
 }
 
 fn Search.find(edit self, all_divisions: [Division]) {
-  uncovered = @cover(all_divisions.map(division => queries.of(division)))
-  too_broad = all_divisions.filter(division => uncovered.has(queries.of(division)))
-  @sample(too_broad.map(division => queries.trusting(division)))
+  located = @in_known_places(all_divisions)
+  @ask_history(located) catch e { @unread.add(:failed(:history, e.operator_message())) }
+
+  uncovered = @cover(located.flat_map(division => @queries_for(division)))
+  too_broad = located.filter(division => @queries_for(division).any(query => uncovered.has(query)))
+  @sample(too_broad.flat_map(division => @queries_for(division.trusting())))
   @sample(uncovered.keys())
+}
+
+// Towns and postal codes don't change, so a count of 0 for either rules out former addresses too.
+fn Search.in_known_places(edit self, all_divisions: [Division]) -> List<Division> {
+  @directory.count(all_divisions.flat_map(division => queries.singles(place_of(division))))
+  all_divisions.filter(division => @narrowest(place_of(division)).size > 0)
+}
+
+fn place_of(division: Division) -> Query { queries.only(queries.of(division), [:town, :postcode]) }
+
+// The most specific questions go first, so that a vague one can't use up their rows. A street
+// that's all guesses is asked for as it was guessed, too.
+fn Search.ask_history(edit self, located: [Division]) {
+  var questions = Set<Query>()
+  for division in located {
+    question = renamings.question(division)
+    questions.add(question)
+    if question.street == queries.anything {
+      questions.add(renamings.question(division.trusting()))
+    }
+  }
+
+  for question in questions.keys().sorted_by(question => -queries.fields_used(question).size) {
+    match @renamings.ask(question) {
+      :whole => {}
+      :too_long => @unread.add(:too_many_streets(question))
+      :inconsistent => @unread.add(:inconsistent(:history, question))
+    }
+  }
+}
+
+// Between them, these describe every building whose current or former address fits the division.
+fn Search.queries_for(self, division: Division) -> List<Query> {
+  [queries.of(division)] + @renamings.leads(division)
 }
 
 // For each query, reads a whole list that covers it, or notes why not. Returns the queries whose
@@ -53,10 +118,10 @@ fn Search.cover(edit self, wanted: [Query]) -> Set<Query> {
   for (query, best) in @plan(wanted) {
     if @has_fetched(query) { continue }
     if best.size > @rows_left {
-      @findings.unread.add(:too_long(best.search, best.size))
+      @unread.add(:too_many_addresses(best.search, best.size))
       uncovered.add(query)
     } else if not @fetch(best) {
-      @findings.unread.add(:inconsistent(best.search))
+      @unread.add(:inconsistent(:directory, best.search))
     }
   }
 
@@ -90,7 +155,7 @@ fn Search.has_fetched(self, query: Query) -> Bool {
 // and they rule out most.
 fn Search.plan(edit self, wanted: [Query]) -> List<(Query, Counted)> {
   @directory.count(wanted.flat_map(query => queries.singles(query)))
-  broad = wanted.filter(query => @narrowest(query).size > short_list)
+  broad = wanted.filter(query => @narrowest(query).size > min(short_list, @rows_left))
   @directory.count(broad.flat_map(query => queries.pairs(query)))
   wanted
     .map(query => (query, @narrowest(query)))
@@ -109,6 +174,6 @@ fn Search.fetch(edit self, list: Counted) -> Bool {
   listing = @directory.list(list, min(list.size, @rows_left))
   @rows_left -= min(listing.items.size, @rows_left)
   @fetched.push(list.search)
-  @findings.buildings.extend(listing.items)
+  @buildings.extend(listing.items)
   listing.extent is :whole
 }

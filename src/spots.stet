@@ -35,7 +35,7 @@ fn readings_of(candidate: Candidate) -> Map<Spot, Text> {
     marks = candidate.division.fields.get(field)
     text = capitals(candidate.form.address.get(field))
     if marks.is_empty() {
-      readings[:missing(field)] = text.map(character => "{character}").join("")
+      readings[:missing(field)] = label.as_text(text)
       continue
     }
 
