@@ -1,5 +1,6 @@
 // These tests run the real main against fake servers, on a simulated network and clock.
 import json
+import time
 import server/scenarios {
   Behavior, CommandResult, Peers, peer_address, run_command, set_peer, set_peer_behavior,
   write_file,
@@ -220,5 +221,114 @@ test "bad input is refused before any call" {
     expect run_command("", input: [0xff]).exit_code == 2
     expect recover("12 Mill Lane", each("missing.txt", "--top 0", "DIRECTORY_URL=")).exit_code == 2
     expect Peers.counted.is_empty()
+  })
+}
+
+// ## Generated towns and damage
+
+type Few = Int where 0 <= it <= 2
+data House { number: Few, street: Few, is_renumbered: Bool, has_apartments: Bool }
+type Houses = List<House> where 1 <= it.size <= 8
+type Harm = intact | blotted | smeared | guessed | misguessed
+type Harms = List<Harm> where it.size <= 30
+
+// Street 0 used to have street 1's name, and a renumbered house used to have a lower number.
+const numbers: List<Text> = ["1", "11", "17", "71"]
+const street_names: List<Text> = ["Mill Way", "Hill Way", "Hall Row"]
+
+fn add_houses(houses: [House]) {
+  var placed = Set<(Int, Int)>(), moves = List.filled(3, List<history.Move>())
+  for house in houses {
+    if placed.has((house.street, house.number)) { continue }
+    placed.add((house.street, house.number))
+    apartments = if house.has_apartments { "/8/9" } else { "" }
+    Peers.add("{numbers[house.number + 1]}/{street_names[house.street]}/Ash/40{apartments}")
+    moves[house.street].push(history.Move {
+      from: old_number(house),
+      to: numbers[house.number + 1],
+    })
+  }
+
+  on = time.Date.of(2000, 1, 1) else panic("a real date")
+  for street, name in street_names {
+    former_name: Text? = if street == 0 { street_names[1] } else { none }
+    changes: List<history.Change> = [history.Change { on, former_name, moves: moves[street] }]
+    Peers.add_past(Street { name, town: "Ash", postcodes: ["40"], changes })
+  }
+}
+
+fn old_number(house: House) -> Text {
+  numbers[house.number + if house.is_renumbered { 0 } else { 1 }]
+}
+
+// Only a smear can hide the gap between two fields.
+fn damaged(written: Str, harms: [Harm]) -> Text {
+  var typed = ""
+  for at, character in written.char_list() {
+    harm = harms.get(at) else Harm.intact
+    typed += match harm {
+      :smeared => "*"
+      _ if character is ' ' | '\n' => "{character}"
+      :intact => "{character}"
+      :blotted => "?"
+      :guessed => "[{character}]"
+      :misguessed => "[x]"
+    }
+  }
+
+  typed
+}
+
+test "however a label is damaged, its house is ranked, and no other is recommended" (
+  houses: Houses,
+  harms: Harms,
+  is_old: Bool,
+  is_continental: Bool,
+) {
+  set_time_limit(120s)
+  add_houses(houses)
+  house = houses[0]
+  number = if is_old { old_number(house) } else { numbers[house.number + 1] }
+  street = street_names[if is_old and house.street == 0 { 1 } else { house.street }]
+  written: Text = if is_continental {
+    "{street} {number}\n40 Ash"
+  } else {
+    "{number} {street}\nAsh 40"
+  }
+
+  typed = damaged(written, harms)
+  _ = label.parse(typed) catch :illegible { return }
+
+  with_servers(() => {
+    run = recover(typed)
+    truth = " {numbers[house.number + 1]} {street_names[house.street]}, Ash 40"
+    expect run.stdout.lines()
+      .any(line => line.contains(" {truth}") and not line.contains("points to"))
+    expect not run.stdout.contains("Apt") and not run.stdout.contains("read in full")
+    if house.has_apartments { expect not run.stdout.starts_with("Deliver to:{truth}") }
+    if run.exit_code == 0 and not typed.contains("[x]") {
+      expect run.stdout.starts_with("Deliver to:{truth}\n")
+    }
+  })
+}
+
+// ## Faults
+
+test "whatever fails, one of two equal rivals is never recommended" {
+  with_towns(() => {
+    run = simulate(() => recover("12 Harbour Way, Ashford"))
+    expect not run.stdout.contains("Deliver to") and run.exit_code != 0
+    if run.exit_code == 1 { expect run.stdout.contains("(was 12 Harbour Way") }
+  })
+}
+
+test "flaky servers give the right address or own up" {
+  with_towns(() => {
+    set_peer("directory", :flaky(20))
+    set_peer("history", :flaky(20))
+    run = simulate(only: [], () => recover("[1]2 Fish Row, Ashford"))
+    expect run.exit_code == 3
+      or run.stdout.starts_with("Deliver to: 14 Harbour Way, Ashford 4021\n")
+    expect (run.exit_code == 3) == run.stdout.starts_with(unread)
   })
 }
