@@ -64,7 +64,7 @@ fn advice(ranked: [Candidate], top: Size) -> List<Text> {
   if ranked.size < 2 { return [] }
   clue =
     spots.best_clue(ranked) else return ["No unreadable spot tells the leading addresses apart."]
-  var lines: List<Text> = ["Look again at {spot_name(clue.spot)}:"]
+  var lines: List<Text> = ["Look again {spot_name(clue.spot)}:"]
   for outcome in clue.outcomes.first_items(top) {
     reading: Text = if outcome.reading.is_empty() { "nothing" } else { "\"{outcome.reading}\"" }
     others: Text = if outcome.positions.size > 1 {
@@ -81,7 +81,7 @@ fn advice(ranked: [Candidate], top: Size) -> List<Text> {
 
 fn spot_name(spot: Spot) -> Text {
   match spot {
-    :marked(mark) => "line {mark.place.line}, column {mark.place.column}"
+    :marked(mark) => "at line {mark.place.line}, column {mark.place.column}"
     :missing(field) => "where the {field.title} should be"
   }
 }

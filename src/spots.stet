@@ -11,14 +11,14 @@ pub type Spot = marked(Mark) | missing(Field)
 pub data Outcome { reading: Text, positions: List<Int> }
 pub data Clue { spot: Spot, outcomes: List<Outcome> }
 
-// Returns the spot that separates the most pairs of contenders, or none if no spot separates any.
-// In a tie, a mark beats a missing field, and an earlier spot beats a later one.
+// Returns the spot that leaves the least confusion among the contenders, or none if no spot
+// separates any. In a tie, a mark beats a missing field, and an earlier spot beats a later one.
 pub fn best_clue(ranked: [Candidate]) -> Clue? {
   readings = contenders(ranked).map(candidate => readings_of(candidate))
   clues = Set.of(readings.flat_map(own => own.keys())).map(spot => clue_at(spot, readings))
   clues
     .filter(clue => clue.outcomes.size > 1)
-    .min_by(clue => (pairs_left_together(clue), reading_order(clue.spot)))
+    .min_by(clue => (confusion_left(clue, ranked), reading_order(clue.spot)))
 }
 
 // Those that are close to the leader, or if none is, the leader and the runners-up.
@@ -73,8 +73,19 @@ fn clue_at(spot: Spot, readings: [Map<Spot, Text>]) -> Clue {
   Clue { spot, outcomes }
 }
 
-fn pairs_left_together(clue: Clue) -> Int {
-  clue.outcomes.sum(outcome => outcome.positions.size * (outcome.positions.size - 1) / 2)
+// Counts the pairs that would still be together. The nearer they are to the lead, the more they
+// weigh.
+fn confusion_left(clue: Clue, ranked: [Candidate]) -> Int {
+  clue.outcomes.sum(outcome => {
+    var pairs = 0, earlier = 0
+    for position in outcome.positions {
+      weight = max(verdict.clear_lead - (ranked[position].doubt - ranked[0].doubt), 1)
+      pairs += earlier * weight
+      earlier += weight
+    }
+
+    pairs
+  })
 }
 
 fn reading_order(spot: Spot) -> (Bool, Int, Int) {

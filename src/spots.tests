@@ -36,6 +36,11 @@ test "a guess is a spot, and far rivals don't count" {
   expect clue_for("1[7] [M]ill Lane") == "1:3 7[0] 1[1]"
 }
 
+test "it's better to part the two leaders than to drop a third" {
+  town: [Str] = ["17/Hill Lane/Ash/1", "17/Mill Lane/Ash/1", "11/Mill Lane/Ash/1"]
+  expect best_clue(ranked_for("1[7] ?ill Lane", town))?.outcomes[0].reading == "H"
+}
+
 test "a smear across fields reads as one" {
   expect clue_for("5 Quay St*ford") == "1:10 REET ASH[0] REET OX[1]"
 }
