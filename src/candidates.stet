@@ -2,7 +2,7 @@
 import ./address { Address, Building, Field, Form }
 import ./divisions { Division }
 import ./fit
-import ./handwriting
+import ./handwriting { Doubts }
 import ./label { Ink, Mark, capitals }
 
 // A current address ranks ahead of a former one, but not by enough to settle anything.
@@ -40,7 +40,12 @@ spec fn was_read(marks: [Mark], number: Str) -> Bool {
 }
 
 // `forms` has every address that the building has had.
-pub fn weigh(building: Building, forms: [Form], all_divisions: [Division]) -> Candidate? {
+pub fn weigh(
+  building: Building,
+  forms: [Form],
+  all_divisions: [Division],
+  edit doubts: Doubts,
+) -> Candidate? {
   // The certain characters match one of the building's addresses.
   claim if result is some(found) {
     found.building == building
@@ -71,7 +76,7 @@ pub fn weigh(building: Building, forms: [Form], all_divisions: [Division]) -> Ca
       .map(division => (form, division))
   )
   (form, division) =
-    try ways.min_by(((form, division)) => doubt(division, form, building.apartments))
+    try ways.min_by(((form, division)) => doubt(division, form, building.apartments, edit doubts))
 
   // If the same digits could as well be the building's number, they don't name an apartment.
   is_undisputed = ways.all(((_, other)) => other.apartment == division.apartment)
@@ -88,7 +93,7 @@ pub fn weigh(building: Building, forms: [Form], all_divisions: [Division]) -> Ca
     building,
     form,
     division,
-    doubt: doubt(division, form, building.apartments),
+    doubt: doubt(division, form, building.apartments, edit doubts),
     apartment,
   }
 }
@@ -121,27 +126,25 @@ fn apartment_read(marks: [Mark], apartments: [Text]) -> Text? {
 }
 
 // The division has to be possible for this form.
-fn doubt(division: Division, form: Form, apartments: [Text]) -> Int {
+fn doubt(division: Division, form: Form, apartments: [Text], edit doubts: Doubts) -> Int {
   var total = if form.until is none { 0 } else { former_address_doubt }
   for field in Field.all {
-    total += part_doubt(division.fields.get(field), form.address.get(field))
+    total += part_doubt(division.fields.get(field), form.address.get(field), edit doubts)
       else panic("marks that fit have an alignment")
   }
 
   if not division.apartment.is_empty() {
-    total += apartments.filter_map(number => part_doubt(division.apartment, number)).min()
+    total += apartments
+        .filter_map(number => part_doubt(division.apartment, number, edit doubts))
+        .min()
       else panic("some apartment fits")
   }
 
   total
 }
 
-fn part_doubt(marks: [Mark], text: Str) -> Int? {
-  if not marks.any(mark => mark.ink is :guess(_)) {
-    return if part_fits(marks, text) { 0 } else { none }
-  }
-
-  handwriting.align(marks, capitals(text))?.doubt
+fn part_doubt(marks: [Mark], text: Str, edit doubts: Doubts) -> Int? {
+  if marks.is_empty() { 0 } else { doubts.of(marks, text) }
 }
 
 // Puts the least doubtful first, and otherwise sorts as a street is walked.

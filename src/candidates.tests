@@ -47,11 +47,13 @@ test "a label can't mix a current address with a former one" {
       until: time.Date.of(1998, 4, 1),
     },
   ]
+  var doubts = Doubts.new()
   for (typed, expected) in [
     ("14 Harbour Way", some(0)),
     ("12 Dock Road", some(1)),
     ("14 Dock Road", none),
   ] {
-    expect weigh(building, forms, divisions.divide(label.parse(typed)))?.doubt == expected
+    expect weigh(building, forms, divisions.divide(label.parse(typed)), edit doubts)?.doubt
+      == expected
   }
 }

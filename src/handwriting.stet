@@ -114,3 +114,14 @@ pub fn align(marks: [Mark], text: [Char]) -> Alignment? {
 
   Alignment { doubt, readings }
 }
+
+// Remembers alignments' doubts. Divisions share their pieces, and buildings their streets and
+// towns, so a label that's mostly guesses asks for the same few over and over.
+pub type Doubts { known: Map<List<Mark>, Map<Text, Int?>> }
+
+pub fn Doubts.new() -> Doubts { Doubts { known: Map() } }
+
+pub fn Doubts.of(edit self, marks: [Mark], text: Str) -> Int? {
+  edit by_text = @known.get_or_insert(marks, Map())
+  by_text.get_or_insert_by(text, () => align(marks, label.capitals(text))?.doubt)
+}

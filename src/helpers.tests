@@ -3,6 +3,7 @@ import unicode
 import ./address { Building, Form }
 import ./candidates { Candidate }
 import ./divisions
+import ./handwriting
 import ./label { Mark }
 
 // The marks of a label that has one phrase.
@@ -71,7 +72,8 @@ pub fn building_at(written: Str) -> Building {
 // Ranks buildings that have never had another address.
 pub fn ranked_for(typed: Str, buildings: [Str]) -> List<Candidate> {
   all_divisions = divisions.divide(label.parse(typed))
+  var doubts = handwriting.Doubts.new()
   candidates.rank(buildings.map(written => building_at(written)).filter_map(building => {
-    candidates.weigh(building, [Form { address: building.address() }], all_divisions)
+    candidates.weigh(building, [Form { address: building.address() }], all_divisions, edit doubts)
   }))
 }

@@ -4,6 +4,7 @@ import io
 import settings
 import ./candidates
 import ./divisions
+import ./handwriting
 import ./label { Label }
 import ./report
 import ./search
@@ -37,8 +38,9 @@ fn main() -> u8 {
 
   all_divisions = divisions.divide(scraps)
   findings = search.run(urls, all_divisions, options.max_rows)
+  var doubts = handwriting.Doubts.new()
   ranked = candidates.rank(findings.buildings.filter_map(building => {
-    candidates.weigh(building, findings.register.forms(building), all_divisions)
+    candidates.weigh(building, findings.register.forms(building), all_divisions, edit doubts)
   }))
 
   decision = verdict.decide(ranked, findings.unread.size)
