@@ -31,7 +31,7 @@ pub fn Directory.counted(self, searches: [Query]) -> List<Counted> {
   searches.filter_map(search => @counts.get(search).map(size => Counted { search, size }))
 }
 
-pub fn Directory.list(self, wanted: Counted, limit: Size) -> Listing<Building> {
+pub fn Directory.list(self, wanted: Counted, limit: Int) -> Listing<Building> {
   claim if succeeds and result.extent is :whole { result.items.size == wanted.size }
 
   listing = lists.read_list<Building>(@api, queries.url("/addresses", wanted.search), limit)

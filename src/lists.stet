@@ -28,7 +28,7 @@ pub fn client(url: Url) -> web.Client {
 pub fn read_list<T: Json + Owned + Key + Copy>(
   api: web.Client,
   url: Url,
-  limit: Size,
+  limit: Int,
 ) -> Listing<T> {
   // A list only counts as whole if we hold as many different items as the server said that it has.
   claim if succeeds and result.extent is :whole {

@@ -24,7 +24,7 @@ data Options {
 
 Options is cli.Cli { file as "FILE" }
 
-type Positive = Size where it >= 1
+type Positive = Int where it >= 1
 
 const recommended: u8 = 0
 const not_recommended: u8 = 1

@@ -211,6 +211,13 @@ test "the label may be in a file" {
   })
 }
 
+test "the options may be as large as an Int" {
+  with_towns(() => {
+    options = "--top {Int.max_value()} --max-rows {Int.max_value()}"
+    expect outcome("3 Dock Road", options) == "0 Deliver to: 3 Harbour Way, Ashford 4021"
+  })
+}
+
 test "bad input is refused before any call" {
   with_servers(() => {
     expect recover("1[2") == CommandResult {

@@ -10,13 +10,13 @@ import ./queries { Query }
 
 pub type Renamings {
   api: web.Client,
-  rows_left: Size,
+  rows_left: Int,
   answers: Map<Query, List<Street>> = Map(),
   pub readonly register: Register = Register.new(),
 }
 
 // It reads about `max_rows` streets at most.
-pub fn at(url: Url, max_rows: Size) -> Renamings {
+pub fn at(url: Url, max_rows: Int) -> Renamings {
   Renamings { api: lists.client(url), rows_left: max_rows }
 }
 

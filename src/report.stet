@@ -5,7 +5,7 @@ import ./spots { Spot }
 import ./verdict { Verdict }
 
 // `unread` describes each list that wasn't read in full. Each table has at most `top` rows.
-pub fn write(decision: Verdict, ranked: [Candidate], unread: [Text], top: Size) -> Text {
+pub fn write(decision: Verdict, ranked: [Candidate], unread: [Text], top: Int) -> Text {
   sections = [
     [headline(decision, ranked)] + bullets(unread, top),
     ranking(ranked, top),
@@ -39,11 +39,11 @@ fn destination(candidate: Candidate) -> Text {
   "{building.number} {building.street}{apartment}, {building.town} {building.postcode}"
 }
 
-fn bullets(unread: [Text], top: Size) -> List<Text> {
+fn bullets(unread: [Text], top: Int) -> List<Text> {
   unread.first_items(top).map(line => "  - {line}") + overflow(unread.size, top)
 }
 
-fn ranking(ranked: [Candidate], top: Size) -> List<Text> {
+fn ranking(ranked: [Candidate], top: Int) -> List<Text> {
   if ranked.is_empty() { return [] }
   var lines: List<Text> = ["Rank  Doubt  Address"]
   for at, candidate in ranked.first_items(top) {
@@ -60,7 +60,7 @@ fn ranking(ranked: [Candidate], top: Size) -> List<Text> {
   lines + overflow(ranked.size, top)
 }
 
-fn advice(ranked: [Candidate], top: Size) -> List<Text> {
+fn advice(ranked: [Candidate], top: Int) -> List<Text> {
   if ranked.size < 2 { return [] }
   clue =
     spots.best_clue(ranked) else return ["No unreadable spot tells the leading addresses apart."]
@@ -86,6 +86,6 @@ fn spot_name(spot: Spot) -> Text {
   }
 }
 
-fn overflow(size: Size, top: Size) -> List<Text> {
+fn overflow(size: Size, top: Int) -> List<Text> {
   if size > top { ["  and {size - top} more"] } else { [] }
 }

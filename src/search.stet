@@ -39,7 +39,7 @@ pub data Findings { buildings: Set<Building>, register: Register, unread: Set<Un
 type Search {
   directory: Directory,
   renamings: Renamings,
-  rows_left: Size,
+  rows_left: Int,
   fetched: List<Query> = [],
   buildings: Set<Building> = Set(),
   unread: Set<Unread> = Set(),
@@ -49,7 +49,7 @@ pub data Urls { directory: Url, history: Url }
 
 // Reads about `max_rows` rows from each server at most. If one fails, it returns what it could
 // find.
-pub fn run(urls: Urls, all_divisions: [Division], max_rows: Size) -> Findings {
+pub fn run(urls: Urls, all_divisions: [Division], max_rows: Int) -> Findings {
   var search = Search {
     directory: directory.at(urls.directory),
     renamings: renamings.at(urls.history, max_rows),
