@@ -1,7 +1,7 @@
 # Notes
 
 ## Open questions
-- **What do the two servers speak?** SPEC.md names no API, so this program defines one. A real directory would need an adapter, or a change to the modules that call it.
+- **What do the two servers speak?** SPEC.md names no API, so README.md defines one, with no sign-in. A real directory would need an adapter, or a change to the modules that call it.
 - **Is a building a destination, if it has apartments and the label doesn't show which?** We say no. The building is named, but nothing is recommended.
 - **Is it inventing to complete `Apt 1?` when only apartment 12 fits?** We say yes, and leave it out.
 - **Does `Ln` match `Lane`?** We say no, since certain characters have to match exactly. The clerk can type `L*n*`. Only case, Unicode composition and the width of a gap are ignored.
@@ -11,5 +11,17 @@
 2. I'm only told to send mail somewhere if that address is clearly ahead of every other.
 3. I'm never told to send mail somewhere while a list that could hold a rival is unread, whether it was too long, was cut short or its server was down.
 4. I'm never given an apartment number that I didn't read myself, or that the building doesn't have.
-5. If the right address is in the directory and the lists were read in full, it's in the ranking, under the name and number that it has today.
+5. If the right address is in the directory, the label is laid out as below and the lists were read in full, it's in the ranking, under the name and number that it has today.
 6. No list is fetched from the directory before it has been counted.
+
+## Other rules
+- The building and street come before the town and postal code. Each pair may be in either order, and any part may be missing.
+- A comma or the end of a line always ends a part, so a long street is typed on one line. Within a line, parts divide at a gap or a `*`, but not at a `?`.
+- A building number or a postal code is one or two words, and has a digit or could have one. A word of more than three characters needs its own. A house that only has a name is found by leaving the name out.
+- Every word has to belong to some part, even on an uncertain line. The exceptions are a lone `*`, and the word that announces an apartment.
+- A label with an apartment only fits buildings that list one that fits. If its digits could as well be the building's number, no apartment is given.
+- Towns and postal codes are taken never to change. A number that was vacated and later reused has none of its earlier past.
+- If a list is too long, the rows that are left go to the guesses as typed, and then to the start of the list. That gives a ranking, but never a recommendation.
+- A call is tried up to three times. After that, its server isn't asked again, and what was found so far is ranked.
+- The spot is chosen among the addresses within 3 of the leader, or else the leader and the runners-up. It may be a guess or a missing part, but is never in the apartment number.
+- A label's size isn't limited. A long one that's all guesses, or has many smears (`*`), takes seconds and hundreds of counts.
