@@ -36,7 +36,6 @@ pub fn fits(marks: [Mark], text: [Char]) -> Bool {
   // spelled[size] says whether the marks so far could be the text's first `size` characters.
   var spelled = List.filled_by(text.size + 1, size => size == 0)
   for count, mark in marks {
-    invariant spelled.size == text.size + 1
     invariant every size in 0..=text.size {
       spelled[size] == spells_start(marks, count, text, size)
     }
@@ -44,7 +43,6 @@ pub fn fits(marks: [Mark], text: [Char]) -> Bool {
     var next = List<Bool>()
     for size in 0..text.size + 1 {
       invariant next.size == size
-      invariant every done in 0..size { next[done] == spells_start(marks, count + 1, text, done) }
 
       next.push(match mark.ink {
         :certain(character) => size > 0 and text[size - 1] == character and spelled[size - 1]
