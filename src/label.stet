@@ -94,6 +94,9 @@ fn parse_line(characters: [Char], line: Int) -> List<Mark> {
 fn tidy(marks: [Mark]) -> List<Mark> {
   var kept = List<Mark>()
   for mark in marks {
+    // A gap that's certain outlasts a guessed one beside it.
+    if mark.ink == :certain(' ') and kept.last()?.ink == :guess(' ') { _ = kept.pop() }
+
     is_redundant = match kept.last() {
       none => mark.is_gap()
       some(last) => (last.is_gap() and mark.is_gap()) or (last.ink is :smear and mark.ink is :smear)

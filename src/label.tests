@@ -9,6 +9,7 @@ test phrases_of {
   "  1?  M**l\t[La]ne ,,\n\n"       => "1? M*L [LA]NE"
   "12\n ~ Mi?l Lane\nAshford"       => "12|[MI]?[L LANE]|ASHFORD"
   "\u{feff}Cafe\u{301}\u{a0}Row"    => "CAFÉ ROW"
+  "a[b ] c [ d]"                    => "A[B] C [D]"
   "a~b"                             => "A~B"
 }
 
