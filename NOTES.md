@@ -5,6 +5,7 @@
 - **Is a building a destination, if it has apartments and the label doesn't show which?** We say no. The building is named, but nothing is recommended.
 - **Is it inventing to complete `Apt 1?` when only apartment 12 fits?** We say yes, and leave it out.
 - **Does `Ln` match `Lane`?** We say no, since certain characters have to match exactly. The clerk can type `L*n*`. Only case, Unicode composition and the width of a gap are ignored.
+- **What if a street lost two names on one day?** We take it to have had both, with every number, since the history doesn't say which buildings had which.
 
 ## Rules that must always hold
 1. Every character that I marked as certain is in each address I'm shown, as it is now or as it once was.
@@ -21,6 +22,7 @@
 - Every word has to belong to some part, even on an uncertain line. The exceptions are a lone `*`, and the word that announces an apartment.
 - A label with an apartment only fits buildings that list one that fits. If its digits could as well be the building's number, no apartment is given.
 - Towns and postal codes are taken never to change. A number that was vacated and later reused has none of its earlier past.
+- A street's changes that share a date happened at once, however the server orders or splits them. Every change that it lists is taken to have happened, even one that's dated in the future.
 - If a list is too long, the rows that are left go to the guesses as typed, and then to the start of the list. That gives a ranking, but never a recommendation.
 - A call is tried up to three times. After that, its server isn't asked again, and what was found so far is ranked.
 - The spot is chosen among the addresses within 3 of the leader, or else the leader and the runners-up. It may be a guess or a missing part, but is never in the apartment number.

@@ -11,9 +11,9 @@ const harbour_way = `
   {"on": "1998-04-01", "former_name": "Dock Road"}]}
   `
 
-fn formerly(written: Str) -> Text {
+fn formerly(written: Str, streets: [Str] = [harbour_way]) -> Text {
   var register = Register.new()
-  register.add(json.decode<Street>(harbour_way))
+  for street in streets { register.add(json.decode<Street>(street)) }
   register.forms(building_at(written))[1..]
     .map(form => "{form.address.building} {form.address.street} {form.until?.year else 0}")
     .join(", ")
@@ -44,4 +44,43 @@ test "another street of the same name has a past of its own" {
   expect formerly(
     each("3/Harbour Way/Oxford/4021", "3/Harbour Way/Ashford/4022", "3/Dock Road/Ashford/4021")
   ) == ""
+}
+
+fn harbour_way_with(changes: [Str], postcodes: Str = `"4021"`) -> Text {
+  `{"name": "Harbour Way", "town": "Ashford", "postcodes": [`
+    + postcodes
+    + `], "changes": [`
+    + changes.join(",")
+    + "]}"
+}
+
+test "a town's streets that share a name each keep their past" {
+  north = harbour_way_with([`{"on": "1998-04-01", "former_name": "Dock Road"}`], `"4021", "4023"`)
+  south = harbour_way_with([`{"on": "1980-01-01", "former_name": "Fish Row"}`], `"4022"`)
+  streets: [Str] = if each(true, false) { [north, south, north] } else { [south, north] }
+  expect formerly("3/Harbour Way/Ashford/{each(4021, 4023)}", streets) == "3 Dock Road 1998"
+  expect formerly("3/Harbour Way/Ashford/4022", streets) == "3 Fish Row 1980"
+}
+
+test "a day's changes happen at once, however they're ordered or split" {
+  renamed = `{"on": "1998-04-01", "former_name": "Dock Road"}`
+  moved = `{"on": "1998-04-01", "moves": [{"from": "12", "to": "14"}, {"from": "90", "to": "12"}]}`
+  first_move = `{"on": "1998-04-01", "moves": [{"from": "12", "to": "14"}]}`
+  the_rest =
+    `{"on": "1998-04-01", "former_name": "Dock Road", "moves": [{"from": "90", "to": "12"}]}`
+  street = each(
+    harbour_way_with([moved, renamed]),
+    harbour_way_with([renamed, moved]),
+    harbour_way_with([first_move, the_rest]),
+    harbour_way_with([the_rest, first_move]),
+  )
+  expect formerly("14/Harbour Way/Ashford/4021", [street]) == "12 Dock Road 1998"
+  expect formerly("12/Harbour Way/Ashford/4021", [street]) == "90 Dock Road 1998"
+}
+
+test "a street that lost two names on one day had both" {
+  dock = `{"on": "1998-04-01", "former_name": "Dock Road"}`
+  fish = `{"on": "1998-04-01", "former_name": "Fish Row"}`
+  street = each(harbour_way_with([dock, fish]), harbour_way_with([fish, dock]))
+  expect formerly("3/Harbour Way/Ashford/4021", [street]) == "3 Dock Road 1998, 3 Fish Row 1998"
 }

@@ -176,6 +176,20 @@ test "a number that has changed hands is too close to call" {
   })
 }
 
+test "an address that only lay between two changes of one day never existed" {
+  moved = `{"on": "1998-04-01", "moves": [{"from": "12", "to": "14"}, {"from": "90", "to": "12"}]}`
+  renamed = `{"on": "1998-04-01", "former_name": "Dock Road"}`
+  in_order: [Str] = if each(true, false) { [moved, renamed] } else { [renamed, moved] }
+  changes = in_order.map(change => json.decode<history.Change>(change))
+  Peers.add_past(Street { name: "Harbour Way", town: "Ashford", postcodes: ["4021"], changes })
+  for number in [12, 14] { Peers.add("{number}/Harbour Way/Ashford/4021") }
+  with_servers(() => {
+    expect outcome("14 Dock Road").starts_with("1 No recommendation: no address fits")
+    expect outcome("12 Dock Road") == "0 Deliver to: 14 Harbour Way, Ashford 4021"
+    expect outcome("90 Harbour Way").starts_with("1 No recommendation: no address fits")
+  })
+}
+
 test "without the whole history, current addresses are ranked but not recommended" {
   with_towns(() => {
     set_peer_behavior(
