@@ -5,6 +5,7 @@
 - **Is a building a destination, if it has apartments and the label doesn't show which?** We say no. The building is named, but nothing is recommended.
 - **Is it inventing to complete `Apt 1?` when only apartment 12 fits?** We say yes, and leave it out.
 - **Does `Ln` match `Lane`?** We say no, since certain characters have to match exactly. The clerk can type `L*n*`. Only case, Unicode composition and the width of a gap are ignored.
+- **How much of `Apt` has to be legible?** We say one character, or any number could be an apartment's. So nothing fits `5 Quay Street ??? 12` or `5 Quay St*2, Ashford`, unless the clerk leaves the apartment out. If a smear joins that one letter to a neighbor, as in `5 Quay St*t 12`, the label also needs a building number, and a digit of the apartment's. Otherwise `A*ford` and `L*n*` would hold apartments. However much of the word is left, if a smear joins it to a neighbor, the number can show one letter at most.
 - **What if a street lost two names on one day?** We take it to have had both, with every number, since the history doesn't say which buildings had which.
 
 ## Rules that must always hold
@@ -25,5 +26,5 @@
 - A street's changes that share a date happened at once, however the server orders or splits them. Every change that it lists is taken to have happened, even one that's dated in the future.
 - If a list is too long, the rows that are left go to the guesses as typed, and then to the start of the list. That gives a ranking, but never a recommendation.
 - A call is tried up to three times. After that, its server isn't asked again, and what was found so far is ranked.
-- The spot is chosen among the addresses within 3 of the leader, or else the leader and the runners-up. It may be a guess or a missing part, but is never in the apartment number.
+- The spot is chosen among the addresses within 3 of the leader, or else the leader and the runners-up. It may be a guess or a missing part, but is never just in the apartment number. For a smear that runs into one, only what it hides of the other parts is shown.
 - A label's size isn't limited. A long one that's all guesses, or has many smears (`*`), takes seconds and hundreds of counts.

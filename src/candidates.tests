@@ -38,6 +38,37 @@ test apartment_for {
   "Mill* *a* 3"          => :unknown
 }
 
+fn quay_street_for(typed: Str) -> Apartment? {
+  ranked_for(typed, ["5/Quay Street/Ashford/4022/1/2/12"]).first()?.apartment
+}
+
+// A smear may run into an apartment, through it or out of it.
+test quay_street_for {
+  "5 Quay St*Apt 12, Ashford"    => :known("12")
+  "5 Quay *pt 12, Ashford"       => :known("12")
+  "5 Quay St*t 12, Ashford"      => :known("12")
+  "5 Quay St*#12 Ashford"        => :known("12")
+  "5 Quay Street A*#12"          => :known("12")
+  "5 Quay Street Apt 1*ford"     => :unknown
+  "5 Quay Street Apt 12*ford"    => :unknown
+  "5 Quay Street #1*ford"        => :unknown
+  "5 Quay Street Apt*2, Ashford" => :unknown
+  "5 Quay Street A*2, Ashford"   => :unknown
+  "5 Quay St*Apt*ford"           => :unknown
+  "Flat 1* Street, Ashford"      => :unknown
+  "Fl*uay Street"                => :unknown
+  "5 Quay Street Apt [#]2"       => :unknown
+  "5 Quay Street Apt 3*ford"     => none
+  "5 Quay St*Apt 7, Ashford"     => none
+  "5 Quay St?Apt 12, Ashford"    => none
+}
+
+test "one letter beside a smear isn't taken for Apt, unless the label has both numbers" {
+  blocks: [Str] = ["12/Mill Lodge/Ashford/4021/1/2", "5/Mill Lane/Oxford/7300/12"]
+  expect ranked_for(each("12 Mill L*n*", "5 Mill Lane A*ford", "Mill L*e 12, Oxford"), blocks)
+    .is_empty()
+}
+
 test "a label can't mix a current address with a former one" {
   building = building_at("14/Harbour Way/Ashford/4021")
   forms = [

@@ -4,9 +4,13 @@ import ./address { Field, Parts }
 import ./fit
 import ./label { Label, Mark }
 
-// A field has no marks if it's torn off, or nothing but a smear. `apartment` has the marks after a
-// word such as Apt, and none if there's no such word.
-pub data Division { fields: Parts<List<Mark>>, apartment: List<Mark> = [] }
+// A field has no marks if it's torn off, or nothing but a smear. `announcement` is a word such as
+// Apt, and `apartment` the number after it. Both are empty if there's no such word.
+pub data Division {
+  fields: Parts<List<Mark>>,
+  announcement: List<Mark> = [],
+  apartment: List<Mark> = [],
+}
 
 // The division with each guess taken at its word.
 pub fn Division.trusting(self) -> Division {
@@ -23,58 +27,117 @@ const layouts: List<List<Field>> = [
   [:street, :building, :postcode, :town],
 ]
 
-const apartment_words: List<Text> = ["APT", "APT.", "APARTMENT", "FLAT", "SUITE", "UNIT", "#"]
+const apartment_words: List<Text> = ["APT", "APT.", "APARTMENT", "FLAT", "SUITE", "UNIT"]
+
+// What may stand before an apartment's number.
+const announcements: List<Text> = apartment_words + apartment_words.map(word => "{word} #") + ["#"]
 
 pub fn divide(scraps: Label) -> List<Division> {
   var found = Set<Division>()
   fields = Parts<List<Mark>> { building: [], street: [], town: [], postcode: [] }
-  for (apartment, phrases) in apartment_choices(scraps.phrases) {
-    for layout in layouts {
-      assign([], phrases, layout, Division { fields: copy fields, apartment }, edit found)
+  for lift in lifts(scraps.phrases) {
+    var own = Set<Division>()
+    start = Division {
+      fields: copy fields,
+      announcement: lift.announcement,
+      apartment: lift.number,
     }
+
+    for layout in layouts { assign([], lift.remaining, layout, start, edit own) }
+
+    // In "Mill L*e 12", the number is the building's, and not that of a Suite.
+    found.extend(own.keys().filter(one => not (lift.is_faint and one.fields.building.is_empty())))
   }
 
   found.keys()
 }
 
-// Each way to lift an apartment number out of the phrases, with the phrases that remain. The first
-// lifts nothing, since "Flat Rock Road" has no apartment.
-fn apartment_choices(phrases: [List<Mark>]) -> List<(List<Mark>, List<List<Mark>>)> {
-  var choices: List<(List<Mark>, List<List<Mark>>)> = [([], copy phrases)]
+// An apartment's marks, and the phrases that remain without them. It's faint if all that announces
+// it is one letter, which a smear joins to something else.
+data Lift {
+  announcement: List<Mark> = [],
+  number: List<Mark> = [],
+  remaining: List<List<Mark>>,
+  is_faint: Bool = false,
+}
+
+// Each way to lift an apartment number out of the phrases. The first lifts nothing, since
+// "Flat Rock Road" has no apartment.
+fn lifts(phrases: [List<Mark>]) -> List<Lift> {
+  var found: List<Lift> = [Lift { remaining: copy phrases }]
   for index, phrase in phrases {
     for start in 0..phrase.size {
-      if start > 0 and not phrase[start - 1].is_gap() { continue }
-      (number, after) = apartment_at(phrase[start..]) else continue
-      around: List<List<Mark>> = [copy phrase[..max(start - 1, 0)], copy after]
-      remaining =
-        phrases[..index] + around.filter(part => not part.is_empty()) + phrases[index + 1..]
-      choices.push((copy number, remaining))
+      before = marks_before(phrase, start) else continue
+      for (announcement, rest) in announcement_cuts(phrase[start..]) {
+        is_joined = (start > 0 and not phrase[start - 1].is_gap())
+          or start + announcement.size + rest.size > phrase.size
+        is_faint = is_joined and count_seen(announcement, unicode.is_letter) == 1
+        for (number, after) in word_cuts(rest) {
+          if not could_be_apartment(number, is_joined, is_faint) { continue }
+          around: List<List<Mark>> = [copy before, copy after]
+          remaining =
+            phrases[..index] + around.filter(part => not part.is_empty()) + phrases[index + 1..]
+          found.push(Lift {
+            announcement: copy announcement,
+            number: copy number,
+            remaining,
+            is_faint,
+          })
+        }
+      }
     }
   }
 
-  choices
+  found
 }
 
-// If the marks begin with "Apt 3", "Apt #3" or "#3", returns the number and the words after it.
-fn apartment_at(marks: [Mark]) -> ([Mark], [Mark])? {
-  (first, after_first) = first_word(marks)
-  if is_hash_number(first) { return (first[1..], after_first) }
-  if after_first.is_empty() or not announces_apartment(first) { return none }
-  (second, after_second) = first_word(after_first)
-  (if is_hash_number(second) { second[1..] } else { second }, after_second)
+// Between smears, many letters could be part of an announcement. So it takes more of the number to
+// bear it out, or the A of "A*ford" would be an Apt, and the rest of a street its number.
+fn could_be_apartment(number: [Mark], is_joined: Bool, is_faint: Bool) -> Bool {
+  not number.is_empty()
+    and number[0].ink != :certain('#')
+    and (not is_joined or count_seen(number, unicode.is_letter) <= 1)
+    and (not is_faint or count_seen(number, unicode.is_digit) > 0)
 }
 
-fn first_word(marks: [Mark]) -> ([Mark], [Mark]) {
-  gap = marks.find_where(mark => mark.is_gap()) else return (marks, marks[marks.size..])
-  (marks[..gap], marks[gap + 1..])
+fn count_seen(marks: [Mark], is_wanted: fn(Char) -> Bool) -> Size {
+  marks.count(mark => mark.seen() is some(character) and is_wanted(character))
 }
 
-fn is_hash_number(word: [Mark]) -> Bool { word.size > 1 and word[0].seen() == '#' }
+// What's left of a phrase in front of a word that starts here. It can start after a gap, or under a
+// smear, which both sides then keep.
+fn marks_before(phrase: [Mark], start: Size) -> [Mark]? {
+  if start == 0 { return phrase[..0] }
+  if phrase[start].ink is :smear { return phrase[..start + 1] }
+  if phrase[start - 1].is_gap() { phrase[..start - 1] } else { none }
+}
+
+// Each way to take "Apt", "Apt #", "#" or the like off the start of some marks, with what remains.
+fn announcement_cuts(marks: [Mark]) -> List<([Mark], [Mark])> {
+  var found = word_cuts(marks)
+  if marks.find_where(mark => mark.seen() == '#') is some(at) {
+    found.push((marks[..at + 1], marks[at + 1..]))
+  }
+
+  found.filter(((first, _)) => announces_apartment(first))
+}
+
+// Each way to take a first word off some marks, with what remains. It can end at the first gap, or
+// under a smear, which both sides then keep.
+fn word_cuts(marks: [Mark]) -> List<([Mark], [Mark])> {
+  end = marks.find_where(mark => mark.is_gap()) else marks.size
+  var found: List<([Mark], [Mark])> = [(marks[..end], marks[min(end + 1, marks.size)..])]
+  for at in 0..end {
+    if marks[at].ink is :smear { found.push((marks[..at + 1], marks[at..])) }
+  }
+
+  found
+}
 
 // A word that's wholly unreadable doesn't count, or any number after it could become an apartment.
-fn announces_apartment(word: [Mark]) -> Bool {
-  word.any(mark => mark.is_legible())
-    and apartment_words.any(known => fit.fits(fit.trusting(word), known.char_list()))
+fn announces_apartment(marks: [Mark]) -> Bool {
+  marks.any(mark => mark.is_legible())
+    and announcements.any(known => fit.fits(fit.trusting(marks), known.char_list()))
 }
 
 // Adds each way to give the rest of a phrase, and the later phrases, to the fields that are left.

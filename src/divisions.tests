@@ -65,19 +65,45 @@ test "a street may be named Flat" {
   expect divisions_of("12 Flat Rock Road, Ashford").has("12/FLAT ROCK ROAD/ASHFORD/")
 }
 
-type Key = hash | letter | digit | space | comma | question | star | guess
+table Key  | typed: Str {
+  hash     | "#"
+  letter   | "x"
+  digit    | "1"
+  space    | " "
+  comma    | ","
+  question | "?"
+  star     | "*"
+  guess    | "[b]"
+  apt      | " Apt "
+  flat_end | "at"
+  unit_top | " U"
+}
+
 type Keys = List<Key> where it.size <= 14
 
-test "a division has each mark once, apart from gaps, smears and a #" (keys: Keys) {
-  typed = keys.map(key => ["#", "x", "1", " ", ",", "?", "*", "[b]"][Int(key)]).join("")
-  scraps = label.parse("x" + typed)
+fn is_within(piece: [Mark], phrase: [Mark]) -> Bool {
+  for end in piece.size..phrase.size + 1 {
+    if phrase[end - piece.size..end] == piece { return true }
+  }
+
+  false
+}
+
+test "a division cuts phrases into pieces, and loses only gaps and smears" (keys: Keys) {
+  scraps = label.parse("x" + keys.map(key => copy key.typed).join(""))
   for division in divide(scraps) {
-    used = Field.all.flat_map(field => copy division.fields.get(field)) + division.apartment
+    pieces = Field.all.map(field => copy division.fields.get(field))
+      + [division.announcement, division.apartment]
+    expect pieces.all(piece => scraps.phrases.any(phrase => is_within(piece, phrase)))
+
+    used = pieces.join([])
     for mark in scraps.phrases.join([]) {
       if not mark.is_gap() and mark.ink is not :smear {
-        may_announce = mark.seen() == '#' and not division.apartment.is_empty()
-        expect used.count(other => other == mark) == 1 or (may_announce and not used.has(mark))
+        expect used.count(other => other == mark) == 1
       }
     }
+
+    expect division.announcement.is_empty() == division.apartment.is_empty()
+    expect not division.announcement.any(mark => mark.ink is :certain('X' | '1'))
   }
 }
