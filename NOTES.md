@@ -5,7 +5,7 @@
 - **Is a building a destination, if it has apartments and the label doesn't show which?** We say no. The building is named, but nothing is recommended.
 - **Is it inventing to complete `Apt 1?` when only apartment 12 fits?** We say yes, and leave it out.
 - **Does `Ln` match `Lane`?** We say no, since certain characters have to match exactly. The clerk can type `L*n*`. Only case, Unicode composition and the width of a gap are ignored.
-- **How much of `Apt` has to be legible?** We say one character, or any number could be an apartment's. So nothing fits `5 Quay Street ??? 12` or `5 Quay St*2, Ashford`, unless the clerk leaves the apartment out. If a smear joins that one letter to a neighbor, as in `5 Quay St*t 12`, the label also needs a building number, and a digit of the apartment's. Otherwise `A*ford` and `L*n*` would hold apartments. However much of the word is left, if a smear joins it to a neighbor, the number can show one letter at most.
+- **How much of `Apt` has to be legible?** We say one character, which has to be certain if a guess in the word is wrong, or any number could be an apartment's. So nothing fits `5 Quay Street ??? 12` or `5 Quay St*2, Ashford`, unless the clerk leaves the apartment out. If a smear joins that one letter to a neighbor, as in `5 Quay St*t 12`, the label also needs a building number, and a digit of the apartment's. Otherwise `A*ford` and `L*n*` would hold apartments. However much of the word is left, if a smear joins it to a neighbor, the number can show one letter at most.
 - **What if a street lost two names on one day?** We take it to have had both, with every number, since the history doesn't say which buildings had which.
 
 ## Rules that must always hold

@@ -134,13 +134,16 @@ fn doubt(division: Division, form: Form, apartments: [Text], edit doubts: Doubts
   }
 
   if not division.apartment.is_empty() {
-    total += apartments
-        .filter_map(number => part_doubt(division.apartment, number, edit doubts))
-        .min()
-      else panic("some apartment fits")
+    total += least_doubt(division.announcement, divisions.announcements, edit doubts)
+      + least_doubt(division.apartment, apartments, edit doubts)
   }
 
   total
+}
+
+fn least_doubt(marks: [Mark], texts: [Text], edit doubts: Doubts) -> Int {
+  texts.filter_map(text => part_doubt(marks, text, edit doubts)).min()
+    else panic("one of the texts fits")
 }
 
 fn part_doubt(marks: [Mark], text: Str, edit doubts: Doubts) -> Int? {

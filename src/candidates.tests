@@ -63,6 +63,18 @@ test quay_street_for {
   "5 Quay St?Apt 12, Ashford"    => none
 }
 
+fn quay_street_doubt(typed: Str) -> Int? {
+  ranked_for(typed, ["5/Quay Street/Ashford/4022/1/2/12"]).first()?.doubt
+}
+
+// A wrong guess in the word or the number adds doubt, as it does anywhere else.
+test quay_street_doubt {
+  "5 Quay Street [Apt] 12"    => 0
+  "5 Quay Street Ap[f] 12"    => 2
+  "5 Quay Street Fl[x]t 1[7]" => 7
+  "5 Quay Street [Xyz] 12"    => none
+}
+
 test "one letter beside a smear isn't taken for Apt, unless the label has both numbers" {
   blocks: [Str] = ["12/Mill Lodge/Ashford/4021/1/2", "5/Mill Lane/Oxford/7300/12"]
   expect ranked_for(each("12 Mill L*n*", "5 Mill Lane A*ford", "Mill L*e 12, Oxford"), blocks)

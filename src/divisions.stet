@@ -30,7 +30,8 @@ const layouts: List<List<Field>> = [
 const apartment_words: List<Text> = ["APT", "APT.", "APARTMENT", "FLAT", "SUITE", "UNIT"]
 
 // What may stand before an apartment's number.
-const announcements: List<Text> = apartment_words + apartment_words.map(word => "{word} #") + ["#"]
+pub const announcements: List<Text> =
+  apartment_words + apartment_words.map(word => "{word} #") + ["#"]
 
 pub fn divide(scraps: Label) -> List<Division> {
   var found = Set<Division>()
@@ -135,9 +136,12 @@ fn word_cuts(marks: [Mark]) -> List<([Mark], [Mark])> {
 }
 
 // A word that's wholly unreadable doesn't count, or any number after it could become an apartment.
+// For the same reason, its guesses may only be wrong if some of it is certain.
 fn announces_apartment(marks: [Mark]) -> Bool {
+  is_partly_certain = marks.any(mark => mark.is_legible() and mark.ink is :certain(_))
+  reading = if is_partly_certain { copy marks } else { fit.trusting(marks) }
   marks.any(mark => mark.is_legible())
-    and announcements.any(known => fit.fits(fit.trusting(marks), known.char_list()))
+    and announcements.any(known => fit.fits(reading, known.char_list()))
 }
 
 // Adds each way to give the rest of a phrase, and the later phrases, to the fields that are left.
