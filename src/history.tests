@@ -1,4 +1,6 @@
+import random
 import ./helpers { building_at }
+import ./worlds
 
 // The changes are out of order, as a server may send them.
 const harbour_way = `
@@ -83,4 +85,23 @@ test "a street that lost two names on one day had both" {
   fish = `{"on": "1998-04-01", "former_name": "Fish Row"}`
   street = each(harbour_way_with([dock, fish]), harbour_way_with([fish, dock]))
   expect formerly("3/Harbour Way/Ashford/4021", [street]) == "3 Dock Road 1998, 3 Fish Row 1998"
+}
+
+test "a house's forms are just the addresses that it has had" (seed: u64) {
+  var rng = random.new(seed)
+  for _ in 0..5 {
+    world = worlds.generate(edit rng)
+    var register = Register.new(), backwards = Register.new()
+    for street in world.streets {
+      register.add(street)
+      backwards.add(Street { ..street, changes: street.changes.reversed() })
+    }
+
+    for house in world.houses {
+      forms = register.forms(house.building)
+      expect forms.all(form => house.forms().has(form))
+      expect house.forms().all(had => forms.any(form => form.address == had.address))
+      expect backwards.forms(house.building) == forms
+    }
+  }
 }
