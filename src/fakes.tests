@@ -18,6 +18,8 @@ const page_size = 7
 
 pub fn Servers.add(edit self, written: Str) { @buildings.push(building_at(written)) }
 
+pub fn Servers.add_building(edit self, building: Building) { @buildings.push(building) }
+
 pub fn Servers.add_past(edit self, street: Street) { @streets.push(street) }
 
 pub fn Servers.miscount(edit self) { @overcount = 1 }

@@ -1,12 +1,16 @@
 // These tests run the real main against fake servers, on a simulated network and clock.
 import json
+import random
 import time
 import server/scenarios {
   Behavior, CommandResult, Peers, peer_address, run_command, set_peer, set_peer_behavior,
   write_file,
 }
+import ./address { Address }
 import ./fakes { Servers }
 import ./history { Street }
+import ./scraps { Scraps }
+import ./worlds { World }
 
 with scenarios
 with Peers = Servers {}
@@ -46,6 +50,18 @@ fn recover(typed: Str, options: Str = "") -> CommandResult { run_command(options
 fn outcome(typed: Str, options: Str = "") -> Text {
   run = recover(typed, options)
   "{run.exit_code} {run.stdout.cut('\n').0}"
+}
+
+// A row of the ranking. `was` is a former number and street, and the date until which it had them.
+data Row { doubt: Int, address: Text, was: Text? }
+
+fn shown(run: CommandResult) -> List<Row> {
+  ranking = run.stdout.cut_text("Rank  Doubt  Address\n").1 else return []
+  ranking.cut_text("\n\n").0.lines().map(line => {
+    (address, was) = line[13..].trim_suffix(" (apartment unknown)").cut_text(" (was ")
+    doubt = line[6..11].trim().to_int() else panic("a row has its doubt")
+    Row { doubt, address, was: was.map(former => copy former.trim_suffix(")")) }
+  })
 }
 
 const unread = "No recommendation: some lists weren't read in full."
@@ -158,6 +174,35 @@ test "a former address is followed to the current one" {
 
       """
     expect outcome("3 Dock Road, Oxford").starts_with("1 No recommendation: no address fits")
+  })
+}
+
+test "a renamed street is searched in each of its postal codes" {
+  Peers.add("1/Harbour Way/Ashford/4021")
+  Peers.add("2/Harbour Way/Ashford/4022")
+  Peers.add("2/Dock Road/Oxford/7300")
+  Peers.add_past(Street { ..json.decode<Street>(harbour_way), postcodes: ["4021", "4022"] })
+  with_servers(() => {
+    expect outcome("2 Dock Road, Ashford") == "0 Deliver to: 2 Harbour Way, Ashford 4022"
+    expect outcome("2 Dock Road") == "1 No recommendation: no address clearly leads."
+  })
+}
+
+test "a postal code's list doesn't stand in for a rival's" {
+  for town in ["Ash", "Oak"] { Peers.add("41/Mill Way/{town}/40") }
+  Peers.add("1/Mill Way/Ash/41")
+  with_servers(() => {
+    expect shown(recover("Mill Way 41")).size == 3
+    expect Peers.listed == ["postcode=41", "number=41"]
+  })
+}
+
+test "a smear may touch an apartment" {
+  with_towns(() => {
+    expect outcome("5 Quay St*Apt 12, Ashford")
+      == "0 Deliver to: 5 Quay Street, Apt 12, Ashford 4022"
+    expect shown(recover("5 Quay Street Apt 1*ford")).map(row => row.address)
+      == ["5 Quay Street, Ashford 4022"]
   })
 }
 
@@ -329,6 +374,125 @@ test "however a label is damaged, its house is ranked, and no other is recommend
     if house.has_apartments { expect not run.stdout.starts_with("Deliver to:{truth}") }
     if run.exit_code == 0 and not typed.contains("[x]") {
       expect run.stdout.starts_with("Deliver to:{truth}\n")
+    }
+  })
+}
+
+// ## Generated histories and layouts
+
+fn add_world(world: World) {
+  for house in world.houses { Peers.add_building(house.building) }
+  for street in world.streets { Peers.add_past(street) }
+}
+
+fn printed_as(house: worlds.House, apartment: Str = "") -> Text {
+  home = house.building
+  "{home.number} {home.street}{apartment}, {home.town} {home.postcode}"
+}
+
+// The house that a row shows, and the apartment that it gives, which has to be one of the house's.
+fn house_in(row: Row, world: World) -> (worlds.House, Text?) {
+  for house in world.houses {
+    if printed_as(house) == row.address { return (house, none) }
+    for number in house.building.apartments {
+      if printed_as(house, ", Apt {number}") == row.address { return (house, number) }
+    }
+  }
+
+  panic("{row.address} isn't in the directory")
+}
+
+fn has_in_order(text: Str, characters: [Char]) -> Bool {
+  var found = 0
+  for character in text.upper_ascii().chars {
+    if characters.get(found) == character { found += 1 }
+  }
+
+  found == characters.size
+}
+
+// Whether some way of writing the address has every certain character, in order.
+fn could_have_been(label_left: Scraps, at: Address, apartments: [Text]) -> Bool {
+  certain = label_left.certain()
+  words = ["Apt.#", "Apartment#", "Flat#", "Suite#", "Unit#"]
+  inserts = apartments.flat_map(number => words.map(word => "{word}{number}")) + [""]
+  [(at.building, at.street), (at.street, at.building)].any(((a, b)) => {
+    [(at.town, at.postcode), (at.postcode, at.town)].any(((c, d)) => {
+      parts: List<Text> = [a, b, c, d]
+      [0, 1, 2, 3, 4].any(split => inserts.any(apartment => {
+        has_in_order(parts[..split].join("") + apartment + parts[split..].join(""), certain)
+      }))
+    })
+  })
+}
+
+// The doubt of each house that fits, with no searching and no working back from the changes.
+fn weigh_every_house(world: World, typed: Str) -> List<(Int, Text)> {
+  all_divisions = divisions.divide(label.parse(typed))
+  var doubts = handwriting.Doubts.new()
+  world.houses
+    .filter_map(
+      house => candidates.weigh(house.building, house.forms(), all_divisions, edit doubts)
+        .map(found => (found.doubt, printed_as(house)))
+    )
+    .sorted()
+}
+
+fn check_rules(world: World, truth: worlds.House, label_left: Scraps, max_rows: Int) {
+  run = recover(label_left.typed, "--top 99 --max-rows {max_rows}")
+  expect run.exit_code <= 1
+  var ranked = List<(Int, Text)>()
+  for row in shown(run) {
+    (house, apartment) = house_in(row, world)
+    ranked.push((row.doubt, printed_as(house)))
+
+    // Rule 1, for the very address that the row says it matched.
+    expect house.forms().any(form => {
+      was = form.until.map(date => "{form.address.building} {form.address.street} until {date}")
+      was == row.was and could_have_been(label_left, form.address, house.building.apartments)
+    })
+
+    // Rule 4.
+    if apartment is some(number) {
+      spaced = label_left.typed.replace("[#]", " ").replace("#", " ").replace(",", " ")
+      expect spaced.words().has(number)
+    }
+  }
+
+  // Rule 3.
+  if run.stdout.starts_with(unread) {
+    expect run.exit_code == 1 and max_rows < 1000
+    return
+  }
+
+  expect ranked.sorted() == weigh_every_house(world, label_left.typed)
+
+  // Rule 5.
+  if label_left.is_laid_out {
+    expect ranked.any(((_, house)) => house == printed_as(truth))
+  }
+
+  // Rule 2.
+  expect run.stdout.starts_with("Deliver to: ") == (run.exit_code == 0)
+  if run.exit_code == 0 {
+    expect run.stdout.starts_with("Deliver to: {shown(run)[0].address}\n")
+    expect ranked[1..].all(((doubt, _)) => doubt >= ranked[0].0 + 4)
+    if label_left.is_laid_out and not label_left.has_wrong_guess {
+      expect ranked[0].1 == printed_as(truth)
+    }
+  }
+}
+
+test "the rules hold in any town, for any layout and damage" (seed: u64) {
+  set_time_limit(120s)
+  var rng = random.new(seed)
+  world = worlds.generate(edit rng)
+  add_world(world)
+  with_servers(() => {
+    for truth in world.houses.first_items(4) {
+      label_left = scraps.generate(edit rng, truth)
+      _ = label.parse(label_left.typed) catch :illegible { continue }
+      check_rules(world, truth, label_left, worlds.pick(edit rng, [3, 12, 1000, 1000]))
     }
   })
 }

@@ -49,7 +49,9 @@ fn World.add_street(edit self, edit rng: Rng, last_name: Str, town: Str, postcod
   var changes = List<Change>()
   for day in 0..days {
     on = time.Date.of(1990 + day, 1, 1) else panic("a real date")
-    for edit house in houses { house.past.push(Form { address: house.building.address(), until: on }) }
+    for edit house in houses {
+      house.past.push(Form { address: house.building.address(), until: on })
+    }
 
     // The server may send a day's moves together or one by one.
     moves = renumber(edit rng, edit houses)
