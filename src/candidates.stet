@@ -11,13 +11,17 @@ const former_address_doubt = 1
 pub type Apartment = not_needed | known(Text) | unknown
 
 // `form` and `division` are the least doubtful way in which the label is this building's.
-pub data Candidate {
-  building: Building,
-  form: Form,
-  division: Division,
-  doubt: Int,
-  apartment: Apartment,
+pub type Candidate {
+  pub readonly building: Building,
+  pub readonly form: Form,
+  pub readonly division: Division,
+  pub readonly doubt: Int,
+  pub readonly apartment: Apartment,
 }
+  claim agrees(@division, @form.address, @building.apartments)
+  claim if @apartment is :known(number) {
+    @building.apartments.has(number) and was_read(@division.apartment, number)
+  }
 
 spec fn part_agrees(marks: [Mark], text: Str) -> Bool {
   marks.is_empty() or fit.spells(marks, capitals(text))
@@ -33,7 +37,7 @@ spec fn agrees(division: Division, written: Address, apartments: [Text]) -> Bool
 }
 
 // The clerk read this number in full, and was sure of every character.
-spec fn was_read(marks: [Mark], number: Str) -> Bool {
+pub spec fn was_read(marks: [Mark], number: Str) -> Bool {
   marks.size > 0
     and marks.size == capitals(number).size
     and every at in 0..marks.size { marks[at].ink == :certain(capitals(number)[at]) }

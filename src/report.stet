@@ -6,20 +6,28 @@ import ./verdict { Verdict }
 
 // `unread` describes each list that wasn't read in full. Each table has at most `top` rows.
 pub fn write(decision: Verdict, ranked: [Candidate], unread: [Text], top: Int) -> Text {
-  sections = [
-    [headline(decision, ranked)] + bullets(unread, top),
-    ranking(ranked, top),
-    advice(ranked, top),
-  ]
+  claim result.starts_with(printable(headline(decision, ranked)))
 
-  // The addresses come from other people's servers, so they may hold anything.
-  sections
-    .filter(lines => not lines.is_empty())
-    .map(lines => lines.map(line => printf.replace_control_chars(line) + "\n").join(""))
-    .join("\n")
+  var written = printable(headline(decision, ranked)) + printable_lines(bullets(unread, top))
+  for section in [ranking(ranked, top), advice(ranked, top)] {
+    if not section.is_empty() { written += "\n" + printable_lines(section) }
+  }
+
+  written
 }
 
+fn printable_lines(lines: [Text]) -> Text { lines.map(line => printable(line)).join("") }
+
+// The addresses come from other people's servers, so they may hold anything.
+fn printable(line: Str) -> Text { printf.replace_control_chars(line) + "\n" }
+
 fn headline(decision: Verdict, ranked: [Candidate]) -> Text {
+  claim if decision is :deliver {
+    result == "Deliver to: {destination(ranked[0])}"
+  } else {
+    result.starts_with("No recommendation: ")
+  }
+
   reason: Text = match decision {
     :deliver => return "Deliver to: {destination(ranked[0])}"
     :lists_unread => "some lists weren't read in full."
@@ -34,6 +42,18 @@ fn headline(decision: Verdict, ranked: [Candidate]) -> Text {
 
 // Always the current address, with an apartment only if the clerk read it.
 fn destination(candidate: Candidate) -> Text {
+  spec home = candidate.building
+  claim result == "{home.number} {home.street}, {home.town} {home.postcode}"
+    or any number in home.apartments {
+      candidates.was_read(candidate.division.apartment, number)
+        and result == "{home.number} {home.street}, Apt {number}, {home.town} {home.postcode}"
+    }
+
+  // An apartment that was read is never left off.
+  claim if candidate.apartment is :known(number) {
+    result == "{home.number} {home.street}, Apt {number}, {home.town} {home.postcode}"
+  }
+
   building = candidate.building
   apartment: Text = if candidate.apartment is :known(number) { ", Apt {number}" } else { "" }
   "{building.number} {building.street}{apartment}, {building.town} {building.postcode}"

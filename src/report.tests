@@ -6,6 +6,7 @@ fn report_for(typed: Str, unread: [Text] = [], top: Size = 10) -> Text {
     "17/Mill Lane/Ashford/4021",
     "1/Mill Lane/Ashford/4021",
     "5/Quay Street/Ashford/4022/1/2",
+    "6/Quay Street/Ashford/4022/7",
     "9/Bad\u{1b}[2J\nRoad/Ashford/4023",
   ]
   ranked = ranked_for(typed, town)
@@ -47,6 +48,14 @@ test "an apartment that wasn't read isn't shown" {
        1      0  5 Quay Street, Ashford 4022 (apartment unknown)
 
     """
+}
+
+test "a building's only apartment isn't shown unless it was read" {
+  report =
+    report_for(each("6 Quay Street", "? Quay Street", "6 Quay Street Apt ?", "6 Quay St*#[7]"))
+  expect report.contains("6 Quay Street, Ashford 4022 (apartment unknown)")
+  expect not report.contains("7") and not report.contains("Apt") and not report.contains("Deliver")
+  expect report_for("6 Quay Street #7").starts_with("Deliver to: 6 Quay Street, Apt 7, Ashford")
 }
 
 test "unread lists are named" {
