@@ -33,10 +33,47 @@ const apartment_words: List<Text> = ["APT", "APT.", "APARTMENT", "FLAT", "SUITE"
 pub const announcements: List<Text> =
   apartment_words + apartment_words.map(word => "{word} #") + ["#"]
 
+// The marks that a cut can't fall on.
+spec fn solid(marks: [Mark]) -> [Mark] {
+  marks.filter(mark => mark.ink is not :smear | :certain(' ') | :guess(' '))
+}
+
+spec fn all_solid(phrases: [List<Mark>]) -> [Mark] { phrases.flat_map(phrase => solid(phrase)) }
+
+spec fn in_order(division: Division, fields: [Field]) -> [Mark] {
+  fields.flat_map(field => solid(division.fields.get(field)))
+}
+
+// `whole` is `outer` with `inner` put in at some point.
+spec fn is_spliced(whole: [Mark], outer: [Mark], inner: [Mark]) -> Bool {
+  any at in 0..=outer.size { whole == outer[..at] + inner + outer[at..] }
+}
+
+spec fn is_announced(announcement: [Mark], number: [Mark]) -> Bool {
+  if number.is_empty() { return announcement.is_empty() }
+  any known in announcements { fit.spells(announcement, known.char_list()) }
+}
+
+// The division has each of the label's marks once and in order, apart from gaps and smears. The
+// only ones that no part of the address answers for could be a word such as Apt.
+pub spec fn is_cut_from(division: Division, scraps: Label) -> Bool {
+  is_announced(division.announcement, division.apartment) and any layout in layouts {
+    is_spliced(
+      all_solid(scraps.phrases),
+      in_order(division, layout),
+      solid(division.announcement) + solid(division.apartment),
+    )
+  }
+}
+
 pub fn divide(scraps: Label) -> List<Division> {
+  claim every division in result { is_cut_from(division, scraps) }
+
   var found = Set<Division>()
   fields = Parts<List<Mark>> { building: [], street: [], town: [], postcode: [] }
   for lift in lifts(scraps.phrases) {
+    invariant every division in found { is_cut_from(division, scraps) }
+
     var own = Set<Division>()
     start = Division {
       fields: copy fields,
@@ -44,7 +81,11 @@ pub fn divide(scraps: Label) -> List<Division> {
       apartment: lift.number,
     }
 
-    for layout in layouts { assign([], lift.remaining, layout, start, edit own) }
+    for layout in layouts {
+      invariant every division in own { is_cut_from(division, scraps) }
+
+      assign([], lift.remaining, layout, start, edit own)
+    }
 
     // In "Mill L*e 12", the number is the building's, and not that of a Suite.
     found.extend(own.keys().filter(one => not (lift.is_faint and one.fields.building.is_empty())))
@@ -62,22 +103,51 @@ data Lift {
   is_faint: Bool = false,
 }
 
+spec fn is_lifted_from(lift: Lift, phrases: [List<Mark>]) -> Bool {
+  is_announced(lift.announcement, lift.number)
+    and is_spliced(
+      all_solid(phrases),
+      all_solid(lift.remaining),
+      solid(lift.announcement) + solid(lift.number),
+    )
+}
+
 // Each way to lift an apartment number out of the phrases. The first lifts nothing, since
 // "Flat Rock Road" has no apartment.
 fn lifts(phrases: [List<Mark>]) -> List<Lift> {
+  claim every lift in result { is_lifted_from(lift, phrases) }
+
   var found: List<Lift> = [Lift { remaining: copy phrases }]
+  prove is_lifted_from(found[0], phrases) by { splice([], [], all_solid(phrases)) }
   for index, phrase in phrases {
+    invariant every lift in found { is_lifted_from(lift, phrases) }
+
     for start in 0..phrase.size {
+      invariant every lift in found { is_lifted_from(lift, phrases) }
+
       before = marks_before(phrase, start) else continue
       for (announcement, rest) in announcement_cuts(phrase[start..]) {
+        invariant every lift in found { is_lifted_from(lift, phrases) }
+
         is_joined = (start > 0 and not phrase[start - 1].is_gap())
           or start + announcement.size + rest.size > phrase.size
         is_faint = is_joined and count_seen(announcement, unicode.is_letter) == 1
         for (number, after) in word_cuts(rest) {
+          invariant every lift in found { is_lifted_from(lift, phrases) }
+
           if not could_be_apartment(number, is_joined, is_faint) { continue }
           around: List<List<Mark>> = [copy before, copy after]
           remaining =
             phrases[..index] + around.filter(part => not part.is_empty()) + phrases[index + 1..]
+          prove solid(phrase) == solid(before) + solid(announcement) + solid(number) + solid(after)
+          proof lift_splices(
+            phrases,
+            index,
+            before,
+            solid(announcement) + solid(number),
+            after,
+            remaining,
+          )
           found.push(Lift {
             announcement: copy announcement,
             number: copy number,
@@ -108,6 +178,16 @@ fn count_seen(marks: [Mark], is_wanted: fn(Char) -> Bool) -> Size {
 // What's left of a phrase in front of a word that starts here. It can start after a gap, or under a
 // smear, which both sides then keep.
 fn marks_before(phrase: [Mark], start: Size) -> [Mark]? {
+  require start < phrase.size
+  claim if result is some(before) { solid(phrase) == solid(before) + solid(phrase[start..]) }
+
+  proof cut_at(phrase, start)
+  prove if start > 0 {
+    solid(phrase[..start]) == solid(phrase[..start - 1]) + solid([phrase[start - 1]])
+  } by {
+    cut_at(phrase, start - 1)
+  }
+
   if start == 0 { return phrase[..0] }
   if phrase[start].ink is :smear { return phrase[..start + 1] }
   if phrase[start - 1].is_gap() { phrase[..start - 1] } else { none }
@@ -115,8 +195,14 @@ fn marks_before(phrase: [Mark], start: Size) -> [Mark]? {
 
 // Each way to take "Apt", "Apt #", "#" or the like off the start of some marks, with what remains.
 fn announcement_cuts(marks: [Mark]) -> List<([Mark], [Mark])> {
+  claim every cut in result { solid(marks) == solid(cut.0) + solid(cut.1) }
+  claim every cut in result {
+    any known in announcements { fit.spells(cut.0, known.char_list()) }
+  }
+
   var found = word_cuts(marks)
   if marks.find_where(mark => mark.seen() == '#') is some(at) {
+    proof cut_at(marks, at)
     found.push((marks[..at + 1], marks[at + 1..]))
   }
 
@@ -126,9 +212,20 @@ fn announcement_cuts(marks: [Mark]) -> List<([Mark], [Mark])> {
 // Each way to take a first word off some marks, with what remains. It can end at the first gap, or
 // under a smear, which both sides then keep.
 fn word_cuts(marks: [Mark]) -> List<([Mark], [Mark])> {
+  claim every cut in result { solid(marks) == solid(cut.0) + solid(cut.1) }
+
   end = marks.find_where(mark => mark.is_gap()) else marks.size
   var found: List<([Mark], [Mark])> = [(marks[..end], marks[min(end + 1, marks.size)..])]
+  prove if end < marks.size {
+    solid(marks) == solid(marks[..end]) + solid(marks[end + 1..])
+  } by {
+    cut_at(marks, end)
+  }
+
   for at in 0..end {
+    invariant every cut in found { solid(marks) == solid(cut.0) + solid(cut.1) }
+
+    proof cut_at(marks, at)
     if marks[at].ink is :smear { found.push((marks[..at + 1], marks[at..])) }
   }
 
@@ -138,10 +235,28 @@ fn word_cuts(marks: [Mark]) -> List<([Mark], [Mark])> {
 // A word that's wholly unreadable doesn't count, or any number after it could become an apartment.
 // For the same reason, its guesses may only be wrong if some of it is certain.
 fn announces_apartment(marks: [Mark]) -> Bool {
+  claim if result {
+    any known in announcements { fit.spells(marks, known.char_list()) }
+  }
+
   is_partly_certain = marks.any(mark => mark.is_legible() and mark.ink is :certain(_))
-  reading = if is_partly_certain { copy marks } else { fit.trusting(marks) }
   marks.any(mark => mark.is_legible())
-    and announcements.any(known => fit.fits(reading, known.char_list()))
+    and could_announce(marks)
+    and (is_partly_certain or could_announce(fit.trusting(marks)))
+}
+
+fn could_announce(marks: [Mark]) -> Bool {
+  announcements.any(known => fit.fits(marks, known.char_list()))
+}
+
+// The division is `so_far`, with these fields filled from the marks.
+spec fn completes(division: Division, so_far: Division, fields: [Field], marks: [Mark]) -> Bool {
+  division.announcement == so_far.announcement
+    and division.apartment == so_far.apartment
+    and in_order(division, fields) == marks
+    and every field: Field {
+      fields.has(field) or division.fields.get(field) == so_far.fields.get(field)
+    }
 }
 
 // Adds each way to give the rest of a phrase, and the later phrases, to the fields that are left.
@@ -153,25 +268,57 @@ fn assign(
   so_far: Division,
   edit found: Set<Division>,
 ) {
+  proved require fields.all_distinct(field => field)
+  proved require every field in fields { so_far.fields.get(field).is_empty() }
+  spec wanted = solid(rest) + all_solid(later)
+  claim every one in found {
+    (old found).has(one) or completes(one, so_far, fields, wanted)
+  }
+
   var phrase = rest, next = 0
   loop {
+    invariant 0 <= next <= later.size and wanted == solid(phrase) + all_solid(later[next..])
+    invariant every one in found {
+      (old found).has(one) or completes(one, so_far, fields, wanted)
+    }
+
     if phrase.is_empty() {
+      proof empty_fields(so_far, fields)
       if next == later.size { return found.add(so_far) }
+      prove all_solid(later[next..]) == solid(later[next]) + all_solid(later[next + 1..])
       phrase = later[next]
       next += 1
     }
 
     for (piece, remainder) in cuts(phrase) {
+      invariant every one in found {
+        (old found).has(one) or completes(one, so_far, fields, wanted)
+      }
+
       for at, field in fields {
+        invariant every one in found {
+          (old found).has(one) or completes(one, so_far, fields, wanted)
+        }
+
         if not is_plausible(field, piece) { continue }
         var division = copy so_far
         division.fields.get(field) = copy piece
         assign(remainder, later[next..], fields[at + 1..], division, edit found)
+        spec left = solid(remainder) + all_solid(later[next..])
+        prove every one in found {
+          if completes(one, division, fields[at + 1..], left) {
+            completes(one, so_far, fields, wanted)
+          }
+        } by {
+          one_more_field(one, so_far, division, fields, at, left)
+        }
       }
     }
 
     // A smear that stands alone needn't be part of any field.
     if phrase[0].ink is not :smear or (phrase.size > 1 and not phrase[1].is_gap()) { return }
+    prove solid(phrase[..min(2, phrase.size)]).is_empty()
+    prove solid(phrase) == solid(phrase[min(2, phrase.size)..])
     phrase = phrase[min(2, phrase.size)..]
   }
 }
@@ -179,8 +326,13 @@ fn assign(
 // Each way to take a first piece off a phrase, with what remains. A field can end at a gap, or
 // under a smear, which both sides then keep.
 fn cuts(phrase: [Mark]) -> List<([Mark], [Mark])> {
+  claim every cut in result { solid(phrase) == solid(cut.0) + solid(cut.1) }
+
   var found: List<([Mark], [Mark])> = [(phrase, phrase[phrase.size..])]
   for at in 1..phrase.size - 1 {
+    invariant every cut in found { solid(phrase) == solid(cut.0) + solid(cut.1) }
+
+    proof cut_at(phrase, at)
     if phrase[at].is_gap() { found.push((phrase[..at], phrase[at + 1..])) }
     if phrase[at].ink is :smear { found.push((phrase[..at + 1], phrase[at..])) }
   }
@@ -208,4 +360,75 @@ fn could_have_digit(marks: [Mark]) -> Bool { marks.any(mark => could_be(mark, un
 
 fn could_be(mark: Mark, is_wanted: fn(Char) -> Bool) -> Bool {
   if mark.ink is :certain(character) { is_wanted(character) } else { true }
+}
+
+// The mark at a cut goes to either side, and if it isn't solid, to both or neither.
+proof fn cut_at(marks: [Mark], at: Int) {
+  require 0 <= at < marks.size
+  claim solid(marks) == solid(marks[..at]) + solid(marks[at..])
+  claim solid(marks) == solid(marks[..at + 1]) + solid(marks[at + 1..])
+  claim solid(marks[..at + 1]) == solid(marks[..at]) + solid([marks[at]])
+  claim solid(marks[at..]) == solid([marks[at]]) + solid(marks[at + 1..])
+}
+
+proof fn splice(front: [Mark], inner: [Mark], back: [Mark]) {
+  claim is_spliced(front + inner + back, front + back, inner)
+
+  prove (front + back)[..front.size] == front and (front + back)[front.size..] == back
+}
+
+proof fn lift_splices(
+  phrases: [List<Mark>],
+  index: Int,
+  before: List<Mark>,
+  inner: [Mark],
+  after: List<Mark>,
+  remaining: [List<Mark>],
+) {
+  require 0 <= index < phrases.size
+  require solid(phrases[index]) == solid(before) + inner + solid(after)
+  require remaining
+    == phrases[..index] + [before, after].filter(part => not part.is_empty()) + phrases[index + 1..]
+  claim is_spliced(all_solid(phrases), all_solid(remaining), inner)
+
+  spec front = all_solid(phrases[..index])
+  spec back = all_solid(phrases[index + 1..])
+  prove all_solid(phrases) == front + solid(phrases[index]) + back
+  prove all_solid([before, after].filter(part => not part.is_empty()))
+    == solid(before) + solid(after)
+  prove all_solid(remaining) == front + solid(before) + solid(after) + back
+  splice(front + solid(before), inner, solid(after) + back)
+}
+
+proof fn empty_fields(division: Division, fields: [Field]) {
+  require every field in fields { division.fields.get(field).is_empty() }
+  claim in_order(division, fields).is_empty()
+}
+
+proof fn one_more_field(
+  one: Division,
+  so_far: Division,
+  next: Division,
+  fields: [Field],
+  at: Int,
+  left: [Mark],
+) {
+  require 0 <= at < fields.size and fields.all_distinct(field => field)
+  require every field in fields { so_far.fields.get(field).is_empty() }
+  require next.announcement == so_far.announcement and next.apartment == so_far.apartment
+  require every field: Field {
+    field == fields[at] or next.fields.get(field) == so_far.fields.get(field)
+  }
+
+  require completes(one, next, fields[at + 1..], left)
+  claim completes(one, so_far, fields, solid(next.fields.get(fields[at])) + left)
+
+  prove every i in 0..=at { not fields[at + 1..].has(fields[i]) }
+  prove every i in 0..=at { one.fields.get(fields[i]) == next.fields.get(fields[i]) }
+
+  empty_fields(one, fields[..at])
+  prove in_order(one, fields)
+    == in_order(one, fields[..at])
+      + solid(one.fields.get(fields[at]))
+      + in_order(one, fields[at + 1..])
 }
