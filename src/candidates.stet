@@ -1,6 +1,6 @@
 // Sets a building beside the label: whether it could be the destination, and with how much doubt.
 import ./address { Address, Building, Field, Form }
-import ./divisions { Division }
+import ./divisions { Division, part_agrees }
 import ./fit
 import ./handwriting { Doubts }
 import ./label { Ink, Mark, capitals }
@@ -23,15 +23,8 @@ pub type Candidate {
     @building.apartments.has(number) and was_read(@division.apartment, number)
   }
 
-spec fn part_agrees(marks: [Mark], text: Str) -> Bool {
-  marks.is_empty() or fit.spells(marks, capitals(text))
-}
-
 spec fn agrees(division: Division, written: Address, apartments: [Text]) -> Bool {
-  part_agrees(division.fields.building, written.building)
-    and part_agrees(division.fields.street, written.street)
-    and part_agrees(division.fields.town, written.town)
-    and part_agrees(division.fields.postcode, written.postcode)
+  division.agrees_with(written)
     and (division.apartment.is_empty()
       or any number in apartments { part_agrees(division.apartment, number) })
 }

@@ -1,8 +1,8 @@
 // The plausible ways to divide a label into the parts of an address.
 import unicode
-import ./address { Field, Parts }
+import ./address { Address, Field, Parts }
 import ./fit
-import ./label { Label, Mark }
+import ./label { Label, Mark, capitals }
 
 // A field has no marks if it's torn off, or nothing but a smear. `announcement` is a word such as
 // Apt, and `apartment` the number after it. Both are empty if there's no such word.
@@ -10,6 +10,18 @@ pub data Division {
   fields: Parts<List<Mark>>,
   announcement: List<Mark> = [],
   apartment: List<Mark> = [],
+}
+
+pub spec fn part_agrees(marks: [Mark], text: Str) -> Bool {
+  marks.is_empty() or fit.spells(marks, capitals(text))
+}
+
+// The certain characters of each field match the address.
+pub spec fn Division.agrees_with(self, written: Address) -> Bool {
+  part_agrees(@fields.building, written.building)
+    and part_agrees(@fields.street, written.street)
+    and part_agrees(@fields.town, written.town)
+    and part_agrees(@fields.postcode, written.postcode)
 }
 
 // The division with each guess taken at its word.

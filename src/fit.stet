@@ -81,16 +81,94 @@ pub fn trusting(marks: [Mark]) -> List<Mark> {
   })
 }
 
+// How a server matches a pattern: ? is one character, and * any number.
+pub spec fn matches(wanted: [Char], text: [Char]) -> Bool {
+  decreases wanted.size + text.size
+
+  last = wanted.last() else return text.is_empty()
+  start = wanted[..wanted.size - 1]
+  if last == '*' {
+    return matches(start, text) or (text.size > 0 and matches(wanted, text[..text.size - 1]))
+  }
+
+  text.size > 0
+    and (last == '?' or last == text[text.size - 1])
+    and matches(start, text[..text.size - 1])
+}
+
 // The pattern that asks a server for just the texts that these marks fit.
 pub fn pattern(marks: [Mark]) -> Text {
-  var written = ""
-  for mark in marks {
+  claim every text: List<Char> {
+    if spells(marks, text) { matches(result.chars.remaining(), text) }
+  } by {
+    finds_what_is_spelled(marks, marks.size, text, text.size)
+  }
+
+  var written = List<Char>()
+  for count, mark in marks {
+    invariant written == pattern_start(marks, count)
+
     match mark.ink {
-      :certain(character) => written.push_char(character)
-      :blot => written.add("?")
-      :smear | :guess(_) => if not written.ends_with("*") { written.add("*") }
+      :certain(character) => written.push(character)
+      :blot => written.push('?')
+      :smear | :guess(_) => if written.last() != '*' { written.push('*') }
     }
   }
 
-  written
+  label.as_text(written)
+}
+
+spec fn pattern_start(marks: [Mark], count: Int) -> [Char] {
+  decreases max(count, 0)
+
+  if count <= 0 or count > marks.size { return [] }
+  before = pattern_start(marks, count - 1)
+  match marks[count - 1].ink {
+    :certain(character) => before + [character]
+    :blot => before + ['?']
+    :smear | :guess(_) => if before.last() == '*' { before } else { before + ['*'] }
+  }
+}
+
+proof fn finds_what_is_spelled(marks: [Mark], count: Int, text: [Char], size: Int) {
+  require 0 <= count <= marks.size and 0 <= size <= text.size
+  claim if spells_start(marks, count, text, size) {
+    matches(pattern_start(marks, count), text[..size])
+  }
+
+  decreases count + size
+
+  if count > 0 { finds_what_is_spelled(marks, count - 1, text, size) }
+  if size > 0 { finds_what_is_spelled(marks, count, text, size - 1) }
+  if count > 0 and size > 0 {
+    finds_what_is_spelled(marks, count - 1, text, size - 1)
+    one_more(
+      pattern_start(marks, count - 1),
+      pattern_start(marks, count)[pattern_start(marks, count).size - 1],
+      text[..size - 1],
+      text[size - 1],
+    )
+    prove text[..size] == text[..size - 1] + [text[size - 1]]
+  }
+}
+
+proof fn one_more(wanted: [Char], last: Char, text: [Char], character: Char) {
+  claim if matches(wanted, text) and (last == character or last == '?' or last == '*') {
+    matches(wanted + [last], text + [character])
+  }
+
+  prove (wanted + [last])[..wanted.size] == wanted and (text + [character])[..text.size] == text
+  prove if matches(wanted, text) and last == '*' { matches(wanted + [last], text) }
+}
+
+// A name finds itself, even if it has a ? or a * in it.
+pub proof fn matches_itself(text: [Char]) {
+  claim matches(text, text)
+
+  if text.last() is some(last) {
+    start = text[..text.size - 1]
+    matches_itself(start)
+    one_more(start, last, start, last)
+    prove text == start + [last]
+  }
 }

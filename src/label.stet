@@ -49,7 +49,11 @@ pub fn capitals(text: Str) -> List<Char> {
   unicode.nfc(text).char_list().map(character => unicode.upper_char(character))
 }
 
-pub fn as_text(characters: [Char]) -> Text { characters.map(character => "{character}").join("") }
+pub fn as_text(characters: [Char]) -> Text {
+  claim result.chars.remaining() == characters
+
+  Text.from_chars(characters)
+}
 
 pub fn parse(typed: Str) -> Label {
   var phrases = List<List<Mark>>()

@@ -1,8 +1,8 @@
 // What to ask the directory. It can search by one field or by two, but not by a whole address.
-import ./address { Field, Parts }
+import ./address { Address, Field, Parts }
 import ./divisions { Division }
 import ./fit
-import ./label
+import ./label { Mark, capitals }
 
 // A pattern for each field.
 pub type Query = Parts<Text>
@@ -16,19 +16,57 @@ const everything: Query = Parts {
   postcode: anything,
 }
 
+// Whether a server would find the text by this pattern. It's never sent one that's just a *.
+pub spec fn finds(pattern: Str, text: Str) -> Bool {
+  pattern == "*" or fit.matches(pattern.chars.remaining(), capitals(text))
+}
+
+pub spec fn describes(query: Query, written: Address) -> Bool {
+  finds(query.building, written.building)
+    and finds(query.street, written.street)
+    and finds(query.town, written.town)
+    and finds(query.postcode, written.postcode)
+}
+
+// The search is the query, with any of its patterns left out.
+pub spec fn widens(search: Query, query: Query) -> Bool {
+  (search.building == "*" or search.building == query.building)
+    and (search.street == "*" or search.street == query.street)
+    and (search.town == "*" or search.town == query.town)
+    and (search.postcode == "*" or search.postcode == query.postcode)
+}
+
 // Describes every address that could fit the division.
 pub fn of(division: Division) -> Query {
-  var query = everything
-  for field in Field.all {
-    marks = division.fields.get(field)
-    if not marks.is_empty() { query.get(field) = fit.pattern(marks) }
+  claim every written: Address {
+    if division.agrees_with(written) { describes(result, written) }
   }
 
-  query
+  Parts {
+    building: pattern_for(division.fields.building),
+    street: pattern_for(division.fields.street),
+    town: pattern_for(division.fields.town),
+    postcode: pattern_for(division.fields.postcode),
+  }
+}
+
+fn pattern_for(marks: [Mark]) -> Text {
+  claim every text: Text {
+    if divisions.part_agrees(marks, text) { finds(result, text) }
+  }
+
+  if marks.is_empty() { anything } else { fit.pattern(marks) }
 }
 
 // The pattern for a name that's known in full.
-pub fn exactly(name: Str) -> Text { label.as_text(label.capitals(name)) }
+pub fn exactly(name: Str) -> Text {
+  claim every text: Text {
+    if capitals(text) == capitals(name) { finds(result, text) }
+  }
+
+  proof fit.matches_itself(capitals(name))
+  label.as_text(capitals(name))
+}
 
 pub fn fields_used(query: Query) -> List<Field> {
   Field.all.filter(field => query.get(field) != anything)
@@ -36,18 +74,37 @@ pub fn fields_used(query: Query) -> List<Field> {
 
 // The search by just these fields of the query.
 pub fn only(query: Query, fields: [Field]) -> Query {
+  claim every field: Field {
+    result.get(field) == if fields.has(field) { query.get(field) } else { "*" }
+  }
+
+  claim widens(result, query)
+
   var search = everything
-  for field in fields { search.get(field) = query.get(field) }
+  for at, field in fields {
+    invariant every other: Field {
+      search.get(other) == if fields[..at].has(other) { query.get(other) } else { "*" }
+    }
+
+    invariant widens(search, query)
+
+    search.get(field) = query.get(field)
+  }
+
   search
 }
 
 // The searches by one field. If the query says nothing, there's only the whole directory.
 pub fn singles(query: Query) -> List<Query> {
+  claim every search in result { widens(search, query) }
+
   used = fields_used(query)
   if used.is_empty() { [everything] } else { used.map(field => only(query, [field])) }
 }
 
 pub fn pairs(query: Query) -> List<Query> {
+  claim every search in result { widens(search, query) }
+
   used = fields_used(query)
   var searches = List<Query>()
   for at, first in used {
@@ -59,6 +116,11 @@ pub fn pairs(query: Query) -> List<Query> {
 
 // Whether the search's list is sure to have every address that the query describes.
 pub fn covers(search: Query, query: Query) -> Bool {
+  claim result == widens(search, query)
+  claim every written: Address {
+    if result and describes(query, written) { describes(search, written) }
+  }
+
   Field.all.all(field => search.get(field) == anything or search.get(field) == query.get(field))
 }
 
