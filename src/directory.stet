@@ -7,7 +7,7 @@ import ./address { Building }
 import ./lists { Listing }
 import ./queries { Query }
 
-pub type Directory { api: web.Client, counts: Map<Query, Size> }
+pub type Directory { api: web.Client, pub readonly counts: Map<Query, Size> }
 
 // Only this module can make one, so a list can't be asked for without its count.
 pub type Counted { pub readonly search: Query, pub readonly size: Size }
@@ -17,6 +17,8 @@ data CountReply is Json { count: Size }
 pub fn at(url: Url) -> Directory { Directory { api: lists.client(url), counts: Map() } }
 
 pub fn Directory.count(edit self, searches: [Query]) {
+  claim every search, size in old @counts { @counts.get(search) == size }
+
   fresh = Set.of(searches).keys().filter(search => not @counts.has(search))
   api = @api
   sizes = tasks.map(fresh, max_tasks: lists.calls_at_once, search => {
@@ -28,6 +30,10 @@ pub fn Directory.count(edit self, searches: [Query]) {
 
 // Those of the searches that have been counted.
 pub fn Directory.counted(self, searches: [Query]) -> List<Counted> {
+  claim every one in result {
+    searches.has(one.search) and @counts.get(one.search) == one.size
+  }
+
   searches.filter_map(search => @counts.get(search).map(size => Counted { search, size }))
 }
 

@@ -5,17 +5,17 @@ import ./divisions { Division }
 import ./fit
 import ./history { Register, Street }
 import ./label { capitals }
-import ./lists { Extent }
+import ./lists { Extent, Listing }
 import ./queries { Query, describes, finds }
 
 pub type Renamings {
   api: web.Client,
   rows_left: Int,
-  pub readonly answers: Map<Query, List<Street>> = Map(),
+  pub readonly answers: Map<Query, Listing<Street>> = Map(),
   pub readonly register: Register = Register.new(),
 }
-  claim every _, streets in @answers {
-    every street in streets { @register.has(street) }
+  claim every _, answer in @answers {
+    every street in answer.items { @register.has(street) }
   }
 
 // Whether the server's list for the question has to have this street.
@@ -54,32 +54,35 @@ pub fn question(division: Division) -> Query {
 pub fn Renamings.ask(edit self, streets: Query) -> Extent {
   claim if succeeds {
     last lists.read_list<Street>(_, _, _) returned listing
-      and @answers.get(streets) == listing.items
+      and @answers.get(streets) == listing
       and result == listing.extent
   }
 
-  claim if succeeds { @answers.has(streets) }
-  claim every asked, _ in old @answers { @answers.has(asked) }
+  claim if succeeds { @answers.get(streets)?.extent == result }
+  claim every other: Query {
+    other == streets or @answers.get(other) == (old @answers).get(other)
+  }
 
   listing = lists.read_list<Street>(@api, queries.url("/streets", streets), max(@rows_left, 1))
   @rows_left -= min(listing.items.size, @rows_left)
   for at, street in listing.items {
     invariant every earlier in listing.items[..at] { @register.has(earlier) }
     invariant every _, answer in @answers {
-      every known in answer { @register.has(known) }
+      every known in answer.items { @register.has(known) }
     }
 
     @register.add(street)
   }
 
-  @answers[streets] = listing.items
-  listing.extent
+  extent = listing.extent
+  @answers[streets] = listing
+  extent
 }
 
 // Describes where the addresses that once fitted the division are today.
 pub fn Renamings.leads(self, division: Division) -> List<Query> {
-  claim if @answers.get(question(division)) is some(streets) {
-    every street in streets {
+  claim if @answers.get(question(division)) is some(answer) {
+    every street in answer.items {
       every building: Building {
         if once_fitted(division, street, building) {
           describes(queries.of(division), building.address())
@@ -90,8 +93,8 @@ pub fn Renamings.leads(self, division: Division) -> List<Query> {
   }
 
   own = queries.of(division)
-  streets = @answers.get(question(division)) else return []
-  leads = streets.map(street => lead_to(street, division, own))
+  answer = @answers.get(question(division)) else return []
+  leads = answer.items.map(street => lead_to(street, division, own))
 
   // A label with no street to go by already covers the renamed ones.
   leads.filter(lead => own.street != queries.anything or own.building != lead.building)
