@@ -5,3 +5,5 @@ limits src/main.stet
   may run nothing
   may connect to $DIRECTORY_URL, $HISTORY_URL
   may read args
+  // The directory module only fetches a list that it has counted.
+  only src/directory, src/renamings may use src/lists.stet

@@ -3,6 +3,7 @@ import ./address { Address, Building, Field, Form }
 import ./divisions { Division, part_agrees }
 import ./fit
 import ./handwriting { Doubts }
+import ./history { Register }
 import ./label { Ink, Mark, capitals }
 
 // A current address ranks ahead of a former one, but not by enough to settle anything.
@@ -29,6 +30,12 @@ spec fn agrees(division: Division, written: Address, apartments: [Text]) -> Bool
       or any number in apartments { part_agrees(division.apartment, number) })
 }
 
+spec fn is_ruled_out(building: Building, forms: [Form], all_divisions: [Division]) -> Bool {
+  every form in forms {
+    every division in all_divisions { not agrees(division, form.address, building.apartments) }
+  }
+}
+
 // The clerk read this number in full, and was sure of every character.
 pub spec fn was_read(marks: [Mark], number: Str) -> Bool {
   marks.size > 0
@@ -52,11 +59,7 @@ pub fn weigh(
   }
 
   // A building is only ruled out if they match none.
-  claim if result is none {
-    every form in forms {
-      every division in all_divisions { not agrees(division, form.address, building.apartments) }
-    }
-  }
+  claim if result is none { is_ruled_out(building, forms, all_divisions) }
 
   // An apartment number is never invented.
   claim if result is some(found) and found.apartment is :known(number) {
@@ -147,9 +150,48 @@ fn part_doubt(marks: [Mark], text: Str, edit doubts: Doubts) -> Int? {
   if marks.is_empty() { 0 } else { doubts.of(marks, text) }
 }
 
+// Weighs each building under every address that it has had, and ranks those that fit.
+pub fn rank_all(
+  buildings: [Building],
+  register: Register,
+  all_divisions: [Division],
+) -> List<Candidate> {
+  claim every one in result {
+    buildings.has(one.building)
+      and all_divisions.has(one.division)
+      and register.forms(one.building).has(one.form)
+  }
+
+  claim every building in buildings {
+    is_ruled_out(building, register.forms(building), all_divisions)
+      or any one in result { one.building == building }
+  }
+
+  var found = List<Candidate>(), doubts = Doubts.new()
+  for at, building in buildings {
+    invariant every one in found {
+      buildings.has(one.building)
+        and all_divisions.has(one.division)
+        and register.forms(one.building).has(one.form)
+    }
+
+    invariant every earlier in buildings[..at] {
+      is_ruled_out(earlier, register.forms(earlier), all_divisions)
+        or any one in found { one.building == earlier }
+    }
+
+    if weigh(building, register.forms(building), all_divisions, edit doubts) is some(one) {
+      found.push(one)
+    }
+  }
+
+  rank(found)
+}
+
 // Puts the least doubtful first, and otherwise sorts as a street is walked.
 pub fn rank(take found: List<Candidate>) -> List<Candidate> {
   claim is_permutation(result, old found)
+  claim every at in 1..result.size { result[at - 1].doubt <= result[at].doubt }
 
   found.sort_by(
     one => (

@@ -1,9 +1,9 @@
 // Helpers that the tests of several modules share.
 import unicode
-import ./address { Building, Form }
+import ./address { Building }
 import ./candidates { Candidate }
 import ./divisions
-import ./handwriting
+import ./history { Register }
 import ./label { Mark }
 
 // The marks of a label that has one phrase.
@@ -72,8 +72,5 @@ pub fn building_at(written: Str) -> Building {
 // Ranks buildings that have never had another address.
 pub fn ranked_for(typed: Str, buildings: [Str]) -> List<Candidate> {
   all_divisions = divisions.divide(label.parse(typed))
-  var doubts = handwriting.Doubts.new()
-  candidates.rank(buildings.map(written => building_at(written)).filter_map(building => {
-    candidates.weigh(building, [Form { address: building.address() }], all_divisions, edit doubts)
-  }))
+  candidates.rank_all(buildings.map(written => building_at(written)), Register.new(), all_divisions)
 }

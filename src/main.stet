@@ -4,7 +4,6 @@ import io
 import settings
 import ./candidates
 import ./divisions
-import ./handwriting
 import ./label { Label }
 import ./report
 import ./search
@@ -32,17 +31,33 @@ const bad_input: u8 = 2
 const server_failed: u8 = 3
 
 fn main() -> u8 {
+  // Each step gets all that the one before it found, so their claims join up.
+  claim before search.run(_, searched, _) {
+    last read_label returned typed and searched == divisions.divide(typed)
+  }
+
+  claim before report.write(decided, shown, _, _) {
+    last search.run(_, searched, _) returned found
+      and shown == candidates.rank_all(found.buildings.keys(), found.register, searched)
+      and decided == verdict.decide(shown, found.unread.size)
+  }
+
+  claim before Console.print(printed) {
+    last report.write returned written and printed == written.trim_end()
+  }
+
+  // Mail is never sent anywhere while a list is unread.
+  claim before report.write(decided, _, _, _) {
+    last search.run returned found and (decided is not :deliver or found.unread.is_empty())
+  }
+
   options = cli.read<Options>("half-an-address") catch e { return cli.report(e) }
   urls = read_urls() catch e { return io.report(bad_input, "half-an-address: {e}") }
   scraps = read_label(options.file) catch e { return io.report(bad_input, "half-an-address: {e}") }
 
   all_divisions = divisions.divide(scraps)
   findings = search.run(urls, all_divisions, options.max_rows)
-  var doubts = handwriting.Doubts.new()
-  ranked = candidates.rank(findings.buildings.filter_map(building => {
-    candidates.weigh(building, findings.register.forms(building), all_divisions, edit doubts)
-  }))
-
+  ranked = candidates.rank_all(findings.buildings.keys(), findings.register, all_divisions)
   decision = verdict.decide(ranked, findings.unread.size)
 
   unread = findings.unread.map(list => list.describe())

@@ -8,6 +8,7 @@ import server/scenarios {
 }
 import ./address { Address }
 import ./fakes { Servers }
+import ./handwriting
 import ./history { Street }
 import ./scraps { Scraps }
 import ./worlds { World }
