@@ -38,6 +38,7 @@ pub fn Directory.counted(self, searches: [Query]) -> List<Counted> {
 }
 
 pub fn Directory.list(self, wanted: Counted, limit: Int) -> Listing<Building> {
+  proved require @counts.has(wanted.search)
   claim if succeeds and result.extent is :whole { result.items.size == wanted.size }
 
   listing = lists.read_list<Building>(@api, queries.url("/addresses", wanted.search), limit)

@@ -283,7 +283,9 @@ fn Search.plan(edit self, wanted: [Query]) -> List<(Query, Counted)> {
   claim identical(self, Search { ..old self, directory: @directory })
   claim keeps(old @directory, @directory)
   claim if succeeds {
-    every one in result { widens(one.1.search, one.0) }
+    every one in result {
+      widens(one.1.search, one.0) and @directory.counts.has(one.1.search)
+    }
   }
 
   claim if succeeds {
@@ -311,6 +313,7 @@ fn Search.narrowest(self, query: Query) -> Counted {
 
 // Returns whether the list was read in full.
 fn Search.fetch(edit self, list: Counted) -> Bool {
+  proved require @directory.counts.has(list.search)
   claim identical(self, Search { ..old self, rows_left: @rows_left, fetched: @fetched })
   claim if succeeds {
     @fetched.size == (old @fetched).size + 1
