@@ -66,6 +66,17 @@ pub fn weigh(
     building.apartments.has(number) and was_read(found.division.apartment, number)
   }
 
+  // Nor is one given if the label also fits the building when it's divided with another, or none.
+  claim if result is some(found) and found.apartment is :known(_) {
+    every form in forms {
+      every division in all_divisions {
+        if agrees(division, form.address, building.apartments) {
+          division.apartment == found.division.apartment
+        }
+      }
+    }
+  }
+
   claim if result is some(found) {
     (found.apartment is :not_needed) == building.apartments.is_empty()
   }
@@ -75,6 +86,12 @@ pub fn weigh(
       .filter(division => is_possible(division, form.address, building.apartments))
       .map(division => (form, division))
   )
+  prove every form in forms {
+    every division in all_divisions {
+      if agrees(division, form.address, building.apartments) { ways.has((form, division)) }
+    }
+  }
+
   (form, division) =
     try ways.min_by(((form, division)) => doubt(division, form, building.apartments, edit doubts))
 

@@ -35,6 +35,7 @@ test apartment_for {
   "3 Mill Lane Apt 12*"  => :unknown
   "3 Mill Lane Apt [3]"  => :unknown
   "3 Mill Lane Apt 7"    => none
+  "Mill* [Flat] 3"       => :unknown
   "Mill* *a* 3"          => :unknown
 }
 

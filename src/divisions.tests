@@ -28,6 +28,7 @@ test "each layout is tried" {
 
 test "numbers may have two words" {
   expect divisions_of("12 A Mill Lane Ashford TN24 8AB").has("12 A/MILL LANE/ASHFORD/TN24 8AB")
+  expect divisions_of("12 bis Mill Lane 1012 AB Ash").has("12 BIS/MILL LANE/ASH/1012 AB")
 }
 
 test "a smear may run across fields, or hide whole ones" {
@@ -59,6 +60,11 @@ test apartments_of {
   "12 Mill Lane #1?, Ashford, 4021"      => "1?"
   "12 Mill Lane, A?[t] *, Ashford, 4021" => "*"
   "12 Mill Lane, ??? 3, Ashford, 4021"   => ""
+}
+
+test "each word that README.md lists announces an apartment" {
+  word = each("Apt", "Apartment", "Flat", "Unit", "Suite", "#")
+  expect apartments_of("12 Mill Lane {word} 3, Ashford, 4021") == "3"
 }
 
 test "a street may be named Flat" {

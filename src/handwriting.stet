@@ -118,10 +118,17 @@ pub fn align(marks: [Mark], text: [Char]) -> Alignment? {
 // Remembers alignments' doubts. Divisions share their pieces, and buildings their streets and
 // towns, so a label that's mostly guesses asks for the same few over and over.
 pub type Doubts { known: Map<List<Mark>, Map<Text, Int?>> }
+  claim every marks, by_text in @known {
+    every text, doubt in by_text { doubt == doubt_for(marks, text) }
+  }
+
+fn doubt_for(marks: [Mark], text: Str) -> Int? { align(marks, label.capitals(text))?.doubt }
 
 pub fn Doubts.new() -> Doubts { Doubts { known: Map() } }
 
 pub fn Doubts.of(edit self, marks: [Mark], text: Str) -> Int? {
+  claim result == doubt_for(marks, text)
+
   edit by_text = @known.get_or_insert(marks, Map())
-  by_text.get_or_insert_by(text, () => align(marks, label.capitals(text))?.doubt)
+  by_text.get_or_insert_by(text, () => doubt_for(marks, text))
 }

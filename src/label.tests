@@ -31,3 +31,41 @@ test "any text is refused or gives tidy phrases" (typed: Text) {
     expect not phrase[0].is_gap() and not phrase[phrase.size - 1].is_gap()
   }
 }
+
+// Some letters and digits, and the punctuation that isn't part of the notation.
+const ordinary = `ABZ0189!"#$%&'()+-./:;<=>@\^_{|}ÉßΩ`
+
+test "each ordinary character is kept, as certain" { expect phrases_of(ordinary) == ordinary }
+
+type Stroke = plain(u8) | guessed(u8) | blot | smear | gap | comma
+data Line { is_uncertain: Bool, strokes: List<Stroke> }
+
+test "every character and blot is kept in order, and is as sure as it was typed" (
+  lines: List<Line>,
+) {
+  characters = ordinary.char_list()
+  var typed = "A", expected: List<Ink> = [:certain('A')]
+  for line in lines {
+    typed += if line.is_uncertain { "\n~" } else { "\n" }
+    for stroke in line.strokes {
+      match stroke {
+        :plain(pick) | :guessed(pick) => {
+          character = characters[pick % characters.size]
+          typed += if stroke is :plain(_) { "{character}" } else { "[{character}]" }
+          is_certain = stroke is :plain(_) and not line.is_uncertain
+          expected.push(if is_certain { :certain(character) } else { :guess(character) })
+        }
+        :blot => {
+          typed += "?"
+          expected.push(:blot)
+        }
+        :smear => typed += "*"
+        :gap => typed += " "
+        :comma => typed += ","
+      }
+    }
+  }
+
+  marks = parse(typed).phrases.join([]).filter(mark => not mark.is_gap() and mark.ink is not :smear)
+  expect marks.map(mark => mark.ink) == expected
+}
