@@ -135,18 +135,12 @@ fn lifts(phrases: [List<Mark>]) -> List<Lift> {
     invariant every lift in found { is_lifted_from(lift, phrases) }
 
     for start in 0..phrase.size {
-      invariant every lift in found { is_lifted_from(lift, phrases) }
-
       before = marks_before(phrase, start) else continue
       for (announcement, rest) in announcement_cuts(phrase[start..]) {
-        invariant every lift in found { is_lifted_from(lift, phrases) }
-
         is_joined = (start > 0 and not phrase[start - 1].is_gap())
           or start + announcement.size + rest.size > phrase.size
         is_faint = is_joined and count_seen(announcement, unicode.is_letter) == 1
         for (number, after) in word_cuts(rest) {
-          invariant every lift in found { is_lifted_from(lift, phrases) }
-
           if not could_be_apartment(number, is_joined, is_faint) { continue }
           around: List<List<Mark>> = [copy before, copy after]
           remaining =
@@ -193,13 +187,6 @@ fn marks_before(phrase: [Mark], start: Size) -> [Mark]? {
   require start < phrase.size
   claim if result is some(before) { solid(phrase) == solid(before) + solid(phrase[start..]) }
 
-  proof cut_at(phrase, start)
-  prove if start > 0 {
-    solid(phrase[..start]) == solid(phrase[..start - 1]) + solid([phrase[start - 1]])
-  } by {
-    cut_at(phrase, start - 1)
-  }
-
   if start == 0 { return phrase[..0] }
   if phrase[start].ink is :smear { return phrase[..start + 1] }
   if phrase[start - 1].is_gap() { phrase[..start - 1] } else { none }
@@ -214,7 +201,6 @@ fn announcement_cuts(marks: [Mark]) -> List<([Mark], [Mark])> {
 
   var found = word_cuts(marks)
   if marks.find_where(mark => mark.seen() == '#') is some(at) {
-    proof cut_at(marks, at)
     found.push((marks[..at + 1], marks[at + 1..]))
   }
 
@@ -228,16 +214,8 @@ fn word_cuts(marks: [Mark]) -> List<([Mark], [Mark])> {
 
   end = marks.find_where(mark => mark.is_gap()) else marks.size
   var found: List<([Mark], [Mark])> = [(marks[..end], marks[min(end + 1, marks.size)..])]
-  prove if end < marks.size {
-    solid(marks) == solid(marks[..end]) + solid(marks[end + 1..])
-  } by {
-    cut_at(marks, end)
-  }
 
   for at in 0..end {
-    invariant every cut in found { solid(marks) == solid(cut.0) + solid(cut.1) }
-
-    proof cut_at(marks, at)
     if marks[at].ink is :smear { found.push((marks[..at + 1], marks[at..])) }
   }
 
@@ -295,7 +273,6 @@ fn assign(
     }
 
     if phrase.is_empty() {
-      proof empty_fields(so_far, fields)
       if next == later.size { return found.add(so_far) }
       prove all_solid(later[next..]) == solid(later[next]) + all_solid(later[next + 1..])
       phrase = later[next]
@@ -303,15 +280,7 @@ fn assign(
     }
 
     for (piece, remainder) in cuts(phrase) {
-      invariant every one in found {
-        (old found).has(one) or completes(one, so_far, fields, wanted)
-      }
-
       for at, field in fields {
-        invariant every one in found {
-          (old found).has(one) or completes(one, so_far, fields, wanted)
-        }
-
         if not is_plausible(field, piece) { continue }
         var division = copy so_far
         division.fields.get(field) = copy piece
@@ -329,7 +298,6 @@ fn assign(
 
     // A smear that stands alone needn't be part of any field.
     if phrase[0].ink is not :smear or (phrase.size > 1 and not phrase[1].is_gap()) { return }
-    prove solid(phrase[..min(2, phrase.size)]).is_empty()
     prove solid(phrase) == solid(phrase[min(2, phrase.size)..])
     phrase = phrase[min(2, phrase.size)..]
   }
@@ -342,9 +310,6 @@ fn cuts(phrase: [Mark]) -> List<([Mark], [Mark])> {
 
   var found: List<([Mark], [Mark])> = [(phrase, phrase[phrase.size..])]
   for at in 1..phrase.size - 1 {
-    invariant every cut in found { solid(phrase) == solid(cut.0) + solid(cut.1) }
-
-    proof cut_at(phrase, at)
     if phrase[at].is_gap() { found.push((phrase[..at], phrase[at + 1..])) }
     if phrase[at].ink is :smear { found.push((phrase[..at + 1], phrase[at..])) }
   }
@@ -374,15 +339,6 @@ fn could_be(mark: Mark, is_wanted: fn(Char) -> Bool) -> Bool {
   if mark.ink is :certain(character) { is_wanted(character) } else { true }
 }
 
-// The mark at a cut goes to either side, and if it isn't solid, to both or neither.
-proof fn cut_at(marks: [Mark], at: Int) {
-  require 0 <= at < marks.size
-  claim solid(marks) == solid(marks[..at]) + solid(marks[at..])
-  claim solid(marks) == solid(marks[..at + 1]) + solid(marks[at + 1..])
-  claim solid(marks[..at + 1]) == solid(marks[..at]) + solid([marks[at]])
-  claim solid(marks[at..]) == solid([marks[at]]) + solid(marks[at + 1..])
-}
-
 proof fn splice(front: [Mark], inner: [Mark], back: [Mark]) {
   claim is_spliced(front + inner + back, front + back, inner)
 
@@ -405,7 +361,6 @@ proof fn lift_splices(
 
   spec front = all_solid(phrases[..index])
   spec back = all_solid(phrases[index + 1..])
-  prove all_solid(phrases) == front + solid(phrases[index]) + back
   prove all_solid([before, after].filter(part => not part.is_empty()))
     == solid(before) + solid(after)
   prove all_solid(remaining) == front + solid(before) + solid(after) + back
@@ -435,12 +390,5 @@ proof fn one_more_field(
   require completes(one, next, fields[at + 1..], left)
   claim completes(one, so_far, fields, solid(next.fields.get(fields[at])) + left)
 
-  prove every i in 0..=at { not fields[at + 1..].has(fields[i]) }
-  prove every i in 0..=at { one.fields.get(fields[i]) == next.fields.get(fields[i]) }
-
   empty_fields(one, fields[..at])
-  prove in_order(one, fields)
-    == in_order(one, fields[..at])
-      + solid(one.fields.get(fields[at]))
-      + in_order(one, fields[at + 1..])
 }

@@ -140,25 +140,7 @@ proof fn finds_what_is_spelled(marks: [Mark], count: Int, text: [Char], size: In
 
   if count > 0 { finds_what_is_spelled(marks, count - 1, text, size) }
   if size > 0 { finds_what_is_spelled(marks, count, text, size - 1) }
-  if count > 0 and size > 0 {
-    finds_what_is_spelled(marks, count - 1, text, size - 1)
-    one_more(
-      pattern_start(marks, count - 1),
-      pattern_start(marks, count)[pattern_start(marks, count).size - 1],
-      text[..size - 1],
-      text[size - 1],
-    )
-    prove text[..size] == text[..size - 1] + [text[size - 1]]
-  }
-}
-
-proof fn one_more(wanted: [Char], last: Char, text: [Char], character: Char) {
-  claim if matches(wanted, text) and (last == character or last == '?' or last == '*') {
-    matches(wanted + [last], text + [character])
-  }
-
-  prove (wanted + [last])[..wanted.size] == wanted and (text + [character])[..text.size] == text
-  prove if matches(wanted, text) and last == '*' { matches(wanted + [last], text) }
+  if count > 0 and size > 0 { finds_what_is_spelled(marks, count - 1, text, size - 1) }
 }
 
 // A name finds itself, even if it has a ? or a * in it.
@@ -168,7 +150,5 @@ pub proof fn matches_itself(text: [Char]) {
   if text.last() is some(last) {
     start = text[..text.size - 1]
     matches_itself(start)
-    one_more(start, last, start, last)
-    prove text == start + [last]
   }
 }

@@ -100,7 +100,6 @@ pub fn Street.former_forms(self, building: Building) -> List<Form> {
   var names: List<Text> = [building.street], numbers: List<Text> = [building.number]
   by_date = @changes.sorted_by(change => change.on)
   for day in reverse by_date.chunks_by(change => change.on) {
-    invariant every form in found { @could_have_had(building, form.address) }
     invariant every name in names { name == building.street or @lost_name(name) }
     invariant every number in numbers { number == building.number or @lost_number(number) }
 
@@ -109,15 +108,9 @@ pub fn Street.former_forms(self, building: Building) -> List<Form> {
     moves = day.flat_map(change => change.moves)
     earlier_names = if lost_names.is_empty() { names } else { each_once(lost_names) }
     earlier_numbers = numbers_before(moves, numbers)
-    prove every name in earlier_names { name == building.street or @lost_name(name) }
     prove every move in moves { @lost_number(move.from) }
-    prove every number in earlier_numbers { number == building.number or @lost_number(number) }
     for name in earlier_names {
-      invariant every form in found { @could_have_had(building, form.address) }
-
       for number in earlier_numbers {
-        invariant every form in found { @could_have_had(building, form.address) }
-
         if is_among(name, names) and is_among(number, numbers) { continue }
         address = Parts { ..building.address(), building: number, street: name }
         found.push(Form { address, until: day[0].on })

@@ -81,15 +81,7 @@ pub fn only(query: Query, fields: [Field]) -> Query {
   claim widens(result, query)
 
   var search = everything
-  for at, field in fields {
-    invariant every other: Field {
-      search.get(other) == if fields[..at].has(other) { query.get(other) } else { "*" }
-    }
-
-    invariant widens(search, query)
-
-    search.get(field) = query.get(field)
-  }
+  for field in fields { search.get(field) = query.get(field) }
 
   search
 }

@@ -125,13 +125,8 @@ fn Search.find(edit self, all_divisions: [Division]) {
     if @has_asked(renamings.question(division)) { @leads_to_rivals(wanted, division) }
   }
 
-  prove every division in all_divisions {
-    located.has(division) or is_nowhere(division, places.counts)
-  }
-
   spec planned = self
   uncovered = @cover(wanted)
-  prove keeps(places, @directory)
   if uncovered.is_empty() {
     prove every division in all_divisions {
       if @unread.is_empty() { @has_every_rival(division) }
@@ -195,7 +190,6 @@ fn Search.ask_history(edit self, located: [Division]) {
   }
 
   in_turn = questions.keys().sorted_by(question => -queries.fields_used(question).size)
-  prove every question in questions { in_turn.has(question) }
   for at, question in in_turn {
     invariant if @unread.is_empty() {
       every earlier in in_turn[..at] { @has_asked(earlier) }
@@ -230,9 +224,7 @@ fn Search.cover(edit self, wanted: [Query]) -> Set<Query> {
 
   var uncovered = Set<Query>()
   planned = @plan(wanted)
-  spec counted = @directory
   for at, (query, best) in planned {
-    invariant identical(@directory, counted) and identical(@renamings, old @renamings)
     invariant if @unread.is_empty() {
       (old @unread).is_empty()
         and uncovered.is_empty()
