@@ -59,6 +59,7 @@ test quay_street_for {
   "Flat 1* Street, Ashford"      => :unknown
   "Fl*uay Street"                => :unknown
   "5 Quay Street Apt [#]2"       => :unknown
+  "5 Quay St*Apt [lz], Ashford"  => :unknown
   "5 Quay Street Apt 3*ford"     => none
   "5 Quay St*Apt 7, Ashford"     => none
   "5 Quay St?Apt 12, Ashford"    => none

@@ -171,10 +171,14 @@ fn lifts(phrases: [List<Mark>]) -> List<Lift> {
 // Between smears, many letters could be part of an announcement. So it takes more of the number to
 // bear it out, or the A of "A*ford" would be an Apt, and the rest of a street its number.
 fn could_be_apartment(number: [Mark], is_joined: Bool, is_faint: Bool) -> Bool {
-  not number.is_empty()
-    and number[0].ink != :certain('#')
-    and (not is_joined or count_seen(number, unicode.is_letter) <= 1)
-    and (not is_faint or count_seen(number, unicode.is_digit) > 0)
+  if number.is_empty() or number[0].ink == :certain('#') { return false }
+  if is_faint {
+    return count_seen(number, unicode.is_digit) > 0 and count_seen(number, unicode.is_letter) <= 1
+  }
+
+  // A guessed letter may be a misread digit.
+  not is_joined
+    or number.count(mark => mark.ink is :certain(character) and unicode.is_letter(character)) <= 1
 }
 
 fn count_seen(marks: [Mark], is_wanted: fn(Char) -> Bool) -> Size {
@@ -372,6 +376,7 @@ proof fn empty_fields(division: Division, fields: [Field]) {
   claim in_order(division, fields).is_empty()
 }
 
+// Giving a piece to one field, and skipping those before it, keeps the marks in order.
 proof fn one_more_field(
   one: Division,
   so_far: Division,
