@@ -5,7 +5,7 @@
 - **Is a building a destination, if it has apartments and the label doesn't show which?** We say no. The building is named, but nothing is recommended.
 - **Is it inventing to complete `Apt 1?` when only apartment 12 fits?** We say yes, and leave it out.
 - **Does `Ln` match `Lane`?** We say no, since certain characters have to match exactly. The clerk can type `L*n*`. Only case, Unicode composition and the width of a gap are ignored.
-- **How much of `Apt` has to be legible?** We say one character, which has to be certain if a guess in the word is wrong, or any number could be an apartment's. So nothing fits `5 Quay Street ??? 12` or `5 Quay St*2, Ashford`, unless the clerk leaves the apartment out. If a smear joins that one letter to a neighbor, as in `5 Quay St*t 12`, the label also needs a building number, and a digit of the apartment's. Otherwise `A*ford` and `L*n*` would hold apartments. However much of the word is left, if a smear joins it to a neighbor, the number can show one letter at most.
+- **How much of the word `Apt` has to be left?** Rule 5 only covers a label that has as much as "Other rules" asks for. So nothing fits `5 Quay Street ??? 12` or `5 Quay St*2, Ashford`, and the clerk has to leave the apartment out. With less, any number could be an apartment's, and `A*ford` or `L*n*` would hold one.
 - **What if a street lost two names on one day?** We take it to have had both, with every number, since the history doesn't say which buildings had which.
 
 ## Rules that must always hold
@@ -21,6 +21,8 @@
 - A comma or the end of a line always ends a part, so a long street is typed on one line. Within a line, parts divide at a gap or a `*`, but not at a `?`.
 - A building number or a postal code is one or two words, and has a digit or could have one. A word of more than three characters needs its own. A house that only has a name is found by leaving the name out.
 - Every word has to belong to some part, even on an uncertain line. The exceptions are a lone `*`, and the word that announces an apartment.
+- The word that announces an apartment needs a legible character. A wrong guess in it adds doubt if another of its characters is certain, and otherwise it isn't recognized.
+- A smear may run into that word, on into the number, or out of the number. If one joins the word to something else, the number can have one certain letter at most. If just one letter of such a word is left, as in `5 Quay St*t 12`, the label also needs a building number, and the apartment has to show a digit and at most one letter, guessed or not.
 - A label with an apartment only fits buildings that list one that fits. If its digits could as well be the building's number, no apartment is given.
 - Towns and postal codes are taken never to change. A number that was vacated and later reused has none of its earlier past.
 - A street's changes that share a date happened at once, however the server orders or splits them. Every change that it lists is taken to have happened, even one that's dated in the future.

@@ -41,7 +41,7 @@ Type the address lines, without the recipient's name or the country. Leave out w
 **Doubt** is how wrong your guesses would have to be. A lookalike, such as 1 for 7 or rn for m, adds 2. Any other wrong, missed or extra character adds 5, and a former address adds 1. An address is recommended if every list was read in full, its doubt is at most 9, every rival has at least 4 more, and it needs no apartment or you read which one.
 
 ## The servers
-Each call is a GET that's answered in JSON. A search's parameters are patterns, which match a whole field in any case, with `?` for one character and `*` for any number. A list takes `limit` and `after`, and answers `{"total": 120, "items": […], "next": "CURSOR"}`, with no `next` on its last page. demo/ashford.json shows both kinds of item.
+Each call is a GET that's answered in JSON. A search's parameters are patterns, which match a whole field in any case and with its accents composed, with `?` for one character and `*` for any number. A list takes `limit` and `after`, and answers `{"total": 120, "items": […], "next": "CURSOR"}`, with no `next` on its last page. demo/ashford.json shows both kinds of item.
 
 | Server | Call | Parameters | Answer |
 |-|-|-|-|
@@ -49,13 +49,24 @@ Each call is a GET that's answered in JSON. A search's parameters are patterns, 
 | directory | `/addresses` | the same | a list of buildings, each once, with its apartments |
 | history | `/streets` | any of `street`, `town`, `postcode` | a list of the changed streets that match under any name they've had, each with all of its changes |
 
-A change has its date, and the name that the street lost or the numbers that moved that day. If buildings were joined, each has a move, even one that kept its number.
+A change has its date, and the name that the street lost or the numbers that moved that day. Changes that share a date happened at once. If buildings were joined, each has a move, even one that kept its number.
 
 ## What's proved, and what's tested
-Proved:
-- For the divisions and former addresses that it's given, a building is a candidate exactly when the certain characters match one of its addresses (`weigh`, `fits`). Ranking loses and adds no candidate.
-- A candidate only has an apartment number if the directory lists it for that building, and the clerk typed all of it as certain.
-- The verdict is to deliver exactly when no list is noted as unread, and the leader meets the limits above (`decide`).
-- A list only counts as whole if it has as many different rows as its server announced, and for the directory, as it counted beforehand.
+The numbers are those of the rules in NOTES.md. Proved, for runs that finish:
+- **Certain characters (1).** Each division has every character and `?` of the parsed label, once and in order, apart from gaps (`divide`). The only ones that needn't match the address are those that could be a word such as Apt. A building that the search found is ranked exactly when some division matches its current address, or one of the former ones that were worked out for it (`rank_all`, `fits`). Those are made only of names and numbers that its own street has had (`Register.forms`).
+- **A clear lead (2).** The ranking is in order of doubt. The verdict is to deliver exactly when no list is noted as unread, and the leader meets the limits above (`decide`). The report opens with "Deliver to" and the leader's current address for that verdict, and with "No recommendation" for any other.
+- **No rival is missed (3, 5).** Unless a list is noted as unread, the search finds every building whose current or former address fits a division, along with its street's past (`search.run`). That takes the servers at their word: it leaves out a building or street that they denied, by a count of 0 or by leaving it out of a whole list. A list only counts as whole if it has as many different rows as its server announced, and for the directory, as it counted beforehand.
+- **Apartments (4).** An address is only written with an apartment if the directory lists it for that building, and the clerk typed all of it as certain (`destination`). Nor does a candidate get one if the label also fits its building with another apartment, or none (`weigh`).
+- **Counting first (6).** The directory is only asked for a list whose count is on record (`Directory.list`).
+- `main` hands each step's whole result to the next, and remembering a doubt doesn't change it.
 
-Only tested: reading and dividing the label, folding case, working out doubt and former addresses, that the searches cover every rival and each unread list is noted, choosing the spot, and the printed report. Whole runs are tested against fake servers, with generated damage and injected faults. The fake directory also checks that no list is fetched before it's counted.
+Only tested:
+- Reading the label, and folding case. The proofs start from the parsed marks.
+- That the right division is among those that are tried, and that gaps within a part are kept.
+- Which names went with which numbers, and until when. So it's only tested that each former address really existed, and that none is left out.
+- Working out doubt, and that a candidate has the least that it could.
+- Turning a search into a URL, and recording what comes back.
+- That a list is only noted as unread for good reason, so that anything is ever recommended.
+- Choosing the spot, the report after its first line, making it safe to print, and the exit code.
+
+Whole runs are tested against fake servers, with injected faults, and in generated towns. Those have several postal codes, streets that share a name, and buildings that were renumbered, split and joined. Their labels are damaged in every layout, with and without an apartment, and each ranking is compared with weighing every building. The fake directory also checks that no list is fetched before it's counted.
