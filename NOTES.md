@@ -22,7 +22,7 @@
 - A building number or a postal code is one or two words, and has a digit or could have one. A word of more than three characters needs its own. A house that only has a name is found by leaving the name out.
 - Every word has to belong to some part, even on an uncertain line. The exceptions are a lone `*`, and the word that announces an apartment.
 - The word that announces an apartment needs a legible character. A wrong guess in it adds doubt if another of its characters is certain, and otherwise it isn't recognized.
-- A smear may run into that word, on into the number, or out of the number. If one joins the word to something else, the number can have one certain letter at most. If just one letter of such a word is left, as in `5 Quay St*t 12`, the label also needs a building number, and the apartment has to show a digit and at most one letter, guessed or not.
+- A smear may run into that word, on into the number, or out of the number. If one joins the word to something else, the number can show one letter at most, not counting guesses if the word has two letters and one is certain. If just one letter of such a word is left, as in `5 Quay St*t 12`, the label also needs a building number, and the apartment has to show a digit.
 - A label with an apartment only fits buildings that list one that fits. If its digits could as well be the building's number, no apartment is given.
 - Towns and postal codes are taken never to change. A number that was vacated and later reused has none of its earlier past.
 - A street's changes that share a date happened at once, however the server orders or splits them. Every change that it lists is taken to have happened, even one that's dated in the future.

@@ -141,7 +141,7 @@ fn lifts(phrases: [List<Mark>]) -> List<Lift> {
           or start + announcement.size + rest.size > phrase.size
         is_faint = is_joined and count_seen(announcement, unicode.is_letter) == 1
         for (number, after) in word_cuts(rest) {
-          if not could_be_apartment(number, is_joined, is_faint) { continue }
+          if not could_be_apartment(number, announcement, is_joined, is_faint) { continue }
           around: List<List<Mark>> = [copy before, copy after]
           remaining =
             phrases[..index] + around.filter(part => not part.is_empty()) + phrases[index + 1..]
@@ -170,15 +170,25 @@ fn lifts(phrases: [List<Mark>]) -> List<Lift> {
 
 // Between smears, many letters could be part of an announcement. So it takes more of the number to
 // bear it out, or the A of "A*ford" would be an Apt, and the rest of a street its number.
-fn could_be_apartment(number: [Mark], is_joined: Bool, is_faint: Bool) -> Bool {
+fn could_be_apartment(
+  number: [Mark],
+  announcement: [Mark],
+  is_joined: Bool,
+  is_faint: Bool,
+) -> Bool {
   if number.is_empty() or number[0].ink == :certain('#') { return false }
-  if is_faint {
-    return count_seen(number, unicode.is_digit) > 0 and count_seen(number, unicode.is_letter) <= 1
+  if not is_joined { return true }
+  if is_faint and count_seen(number, unicode.is_digit) == 0 { return false }
+  if is_faint or not is_partly_certain(announcement) {
+    return count_seen(number, unicode.is_letter) <= 1
   }
 
-  // A guessed letter may be a misread digit.
-  not is_joined
-    or number.count(mark => mark.ink is :certain(character) and unicode.is_letter(character)) <= 1
+  // After a word that's this clear, a guessed letter may be a misread digit.
+  number.count(mark => mark.ink is :certain(character) and unicode.is_letter(character)) <= 1
+}
+
+fn is_partly_certain(marks: [Mark]) -> Bool {
+  marks.any(mark => mark.is_legible() and mark.ink is :certain(_))
 }
 
 fn count_seen(marks: [Mark], is_wanted: fn(Char) -> Bool) -> Size {
@@ -233,10 +243,9 @@ fn announces_apartment(marks: [Mark]) -> Bool {
     any known in announcements { fit.spells(marks, known.char_list()) }
   }
 
-  is_partly_certain = marks.any(mark => mark.is_legible() and mark.ink is :certain(_))
   marks.any(mark => mark.is_legible())
     and could_announce(marks)
-    and (is_partly_certain or could_announce(fit.trusting(marks)))
+    and (is_partly_certain(marks) or could_announce(fit.trusting(marks)))
 }
 
 fn could_announce(marks: [Mark]) -> Bool {
