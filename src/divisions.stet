@@ -130,7 +130,6 @@ fn lifts(phrases: [List<Mark>]) -> List<Lift> {
   claim every lift in result { is_lifted_from(lift, phrases) }
 
   var found: List<Lift> = [Lift { remaining: copy phrases }]
-  prove is_lifted_from(found[0], phrases) by { splice([], [], all_solid(phrases)) }
   for index, phrase in phrases {
     invariant every lift in found { is_lifted_from(lift, phrases) }
 
@@ -374,9 +373,6 @@ proof fn lift_splices(
 
   spec front = all_solid(phrases[..index])
   spec back = all_solid(phrases[index + 1..])
-  prove all_solid([before, after].filter(part => not part.is_empty()))
-    == solid(before) + solid(after)
-  prove all_solid(remaining) == front + solid(before) + solid(after) + back
   splice(front + solid(before), inner, solid(after) + back)
 }
 
