@@ -207,6 +207,19 @@ test "a smear may touch an apartment" {
   })
 }
 
+test "a smear between two words may hide a word, or nothing" {
+  for street in ["Mill Lane", "Mill Pond Lane"] { Peers.add("12/{street}/Ashford/4021") }
+  with_servers(() => {
+    run = recover(each("12 Mill * Lane, Ashford", "~12 Mill * Lane"))
+    expect run.exit_code == 1 and shown(run).map(row => row.doubt) == [0, 0]
+    expect run.stdout.ends_with("""
+        nothing points to 12 Mill Lane, Ashford 4021
+        "POND" points to 12 Mill Pond Lane, Ashford 4021
+
+      """)
+  })
+}
+
 test "a number that has changed hands is too close to call" {
   with_towns(() => {
     expect recover("12 Harbour Way, Ashford").stdout == """
