@@ -1,5 +1,8 @@
+import random
 import time
 import ./helpers { building_at, ranked_for }
+import ./scraps
+import ./worlds { House }
 
 fn ranking(typed: Str) -> Text {
   street: [Str] = [
@@ -100,5 +103,26 @@ test "a label can't mix a current address with a former one" {
   ] {
     expect weigh(building, forms, divisions.divide(label.parse(typed)), edit doubts)?.doubt
       == expected
+  }
+}
+
+// Each house's doubt, or none if it's ruled out.
+fn doubts_for(typed: Str, houses: [House]) -> List<Int?> {
+  all_divisions = divisions.divide(label.parse(typed))
+  var doubts = Doubts.new()
+  houses.map(house => weigh(house.building, house.forms(), all_divisions, edit doubts)?.doubt)
+}
+
+test "a smear in a gap counts against no house, since it may hide nothing" (seed: u64) {
+  set_time_limit(120s)
+  var rng = random.new(seed)
+  houses = worlds.generate(edit rng).houses
+  typed = scraps.generate(edit rng, houses[0]).typed
+  before = doubts_for(typed, houses) catch :illegible { return }
+  for at, byte in typed.bytes {
+    if byte != ' ' { continue }
+    for house, doubt in doubts_for("{typed[..at]} *{typed[at..]}", houses) {
+      if before[house] is some(was) { expect doubt is some(now) and now <= was }
+    }
   }
 }
