@@ -21,6 +21,7 @@
 - A comma or the end of a line always ends a part, so a long street is typed on one line. Within a line, parts divide at a gap or a `*`, but not at a `?`.
 - A building number or a postal code is one or two words, and has a digit or could have one. A word of more than three characters needs its own. A house that only has a name is found by leaving the name out.
 - Every word has to belong to some part, even on an uncertain line. The exceptions are a lone `*`, and the word that announces an apartment.
+- A `*` or a guess between two gaps may be nothing, so `Mill * Lane` fits both Mill Lane and Mill Pond Lane.
 - The word that announces an apartment needs a legible character. A wrong guess in it adds doubt if another of its characters is certain, and otherwise it isn't recognized.
 - A smear may run into that word, on into the number, or out of the number. If one joins the word to something else, the number can show one letter at most, not counting guesses if the word has two letters and one is certain. If just one letter of such a word is left, as in `5 Quay St*t 12`, the label also needs a building number, and the apartment has to show a digit.
 - A label with an apartment only fits buildings that list one that fits. If its digits could as well be the building's number, no apartment is given.

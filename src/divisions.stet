@@ -139,7 +139,7 @@ fn lifts(phrases: [List<Mark>]) -> List<Lift> {
         is_joined = (start > 0 and not phrase[start - 1].is_gap())
           or start + announcement.size + rest.size > phrase.size
         is_faint = is_joined and count_seen(announcement, unicode.is_letter) == 1
-        for (number, after) in word_cuts(rest) {
+        for (number, after) in number_cuts(rest) {
           if not could_be_apartment(number, announcement, is_joined, is_faint) { continue }
           around: List<List<Mark>> = [copy before, copy after]
           remaining =
@@ -218,6 +218,20 @@ fn announcement_cuts(marks: [Mark]) -> List<([Mark], [Mark])> {
   }
 
   found.filter(((first, _)) => announces_apartment(first))
+}
+
+// Each way to take an apartment's number off some marks, with what remains. A smear that stands
+// alone may be the number, or nothing.
+fn number_cuts(marks: [Mark]) -> List<([Mark], [Mark])> {
+  claim every cut in result { solid(marks) == solid(cut.0) + solid(cut.1) }
+
+  var found = word_cuts(marks), rest = marks
+  while rest.size > 2 and rest[0].ink is :smear and rest[1].is_gap() {
+    rest = rest[2..]
+    found.append(word_cuts(rest))
+  }
+
+  found
 }
 
 // Each way to take a first word off some marks, with what remains. It can end at the first gap, or
@@ -339,10 +353,15 @@ fn is_plausible(field: Field, piece: [Mark]) -> Bool {
 
 // One or two words with a digit. A short word needs none of its own, as in "12 bis" or "1012 AB".
 fn could_be_number(piece: [Mark]) -> Bool {
-  words = piece.split_where(mark => mark.is_gap())
+  words = words_of(piece)
   words.size <= 2
     and could_have_digit(piece)
     and words.all(word => word.size <= 3 or could_have_digit(word))
+}
+
+// A smear that stands alone isn't counted, since it may hide nothing.
+fn words_of(marks: [Mark]) -> List<[Mark]> {
+  marks.split_where(mark => mark.is_gap()).filter(word => word.any(mark => mark.ink is not :smear))
 }
 
 fn could_have_digit(marks: [Mark]) -> Bool { marks.any(mark => could_be(mark, unicode.is_digit)) }

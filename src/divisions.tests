@@ -28,6 +28,7 @@ test "each layout is tried" {
 
 test "numbers may have two words" {
   expect divisions_of("12 A Mill Lane Ashford TN24 8AB").has("12 A/MILL LANE/ASHFORD/TN24 8AB")
+  expect divisions_of("12 * A Mill Lane TN24 * 8AB").has("12 * A/MILL LANE//TN24 * 8AB")
   expect divisions_of("12 bis Mill Lane 1012 AB Ash").has("12 BIS/MILL LANE/ASH/1012 AB")
 }
 

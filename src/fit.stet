@@ -1,6 +1,13 @@
 // Whether a text could be what some marks were before the damage.
 import ./label { Mark }
 
+// Whether the mark is a certain gap, with only smears and guesses since the last one. If those are
+// nothing, as they may be in "Mill * Lane", the two are one wide gap.
+fn is_second_gap(marks: [Mark], at: Int) -> Bool {
+  marks[at].ink == :certain(' ')
+    and marks[..at].last_where(mark => mark.ink is :certain(_) | :blot)?.ink == :certain(' ')
+}
+
 // The first `count` marks could be the first `size` characters. A guess rules nothing out, since
 // the clerk may have misread it, or mistaken a stroke for a character. It only adds doubt.
 spec fn spells_start(marks: [Mark], count: Int, text: [Char], size: Int) -> Bool {
@@ -9,8 +16,10 @@ spec fn spells_start(marks: [Mark], count: Int, text: [Char], size: Int) -> Bool
   if count < 0 or count > marks.size or size < 0 or size > text.size { return false }
   if count == 0 { return size == 0 }
   match marks[count - 1].ink {
-    :certain(character) =>
-      size > 0 and text[size - 1] == character and spells_start(marks, count - 1, text, size - 1)
+    :certain(character) => size > 0
+      and text[size - 1] == character
+      and (spells_start(marks, count - 1, text, size - 1)
+        or (is_second_gap(marks, count - 1) and spells_start(marks, count - 1, text, size)))
     :blot => size > 0 and spells_start(marks, count - 1, text, size - 1)
     :smear | :guess(_) => spells_start(marks, count - 1, text, size)
       or (size > 0 and spells_start(marks, count, text, size - 1))
@@ -45,7 +54,9 @@ pub fn fits(marks: [Mark], text: [Char]) -> Bool {
       invariant next.size == size
 
       next.push(match mark.ink {
-        :certain(character) => size > 0 and text[size - 1] == character and spelled[size - 1]
+        :certain(character) => size > 0
+          and text[size - 1] == character
+          and (spelled[size - 1] or (spelled[size] and is_second_gap(marks, count)))
         :blot => size > 0 and spelled[size - 1]
         :smear | :guess(_) => spelled[size] or (size > 0 and next[size - 1])
       })
@@ -96,7 +107,8 @@ pub spec fn matches(wanted: [Char], text: [Char]) -> Bool {
     and matches(start, text[..text.size - 1])
 }
 
-// The pattern that asks a server for just the texts that these marks fit.
+// The pattern that asks a server for the texts that these marks fit. It can't say that a second gap
+// may be the first, so it leaves that out, and finds a few more.
 pub fn pattern(marks: [Mark]) -> Text {
   claim every text: List<Char> {
     if spells(marks, text) { matches(result.chars.remaining(), text) }
@@ -109,9 +121,9 @@ pub fn pattern(marks: [Mark]) -> Text {
     invariant written == pattern_start(marks, count)
 
     match mark.ink {
-      :certain(character) => written.push(character)
+      :certain(character) if not is_second_gap(marks, count) => written.push(character)
       :blot => written.push('?')
-      :smear | :guess(_) => if written.last() != '*' { written.push('*') }
+      else => if written.last() != '*' { written.push('*') }
     }
   }
 
@@ -124,9 +136,9 @@ spec fn pattern_start(marks: [Mark], count: Int) -> [Char] {
   if count <= 0 or count > marks.size { return [] }
   before = pattern_start(marks, count - 1)
   match marks[count - 1].ink {
-    :certain(character) => before + [character]
+    :certain(character) if not is_second_gap(marks, count - 1) => before + [character]
     :blot => before + ['?']
-    :smear | :guess(_) => if before.last() == '*' { before } else { before + ['*'] }
+    else => if before.last() == '*' { before } else { before + ['*'] }
   }
 }
 

@@ -3,17 +3,21 @@ import ./helpers { FewLetters, FewMarks, marks_from, text_from, marks_of, server
 fn typed_fits(typed: Str, text: Str) -> Bool { fits(marks_of(typed), label.capitals(text)) }
 
 test typed_fits {
-  "mill lane", "Mill Lane" => true
-  "mill", "Mill Lane"      => false
-  "Mill Ln", "Mill Lane"   => false
-  "M?ll L*n*", "Mill Lane" => true
-  "Mill?", "Mill"          => false
-  "Mill*", "Mill"          => true
-  "Caf?", "Cafe\u{301}"    => true
-  "Cafe", "Café"           => false
-  "1[7]", "11"             => true
-  "1[7]", "77"             => false
-  "[rn]ill", "Mill"        => true
+  "mill lane", "Mill Lane"     => true
+  "mill", "Mill Lane"          => false
+  "Mill Ln", "Mill Lane"       => false
+  "M?ll L*n*", "Mill Lane"     => true
+  "Mill?", "Mill"              => false
+  "Mill*", "Mill"              => true
+  "Caf?", "Cafe\u{301}"        => true
+  "Cafe", "Café"               => false
+  "1[7]", "11"                 => true
+  "1[7]", "77"                 => false
+  "[rn]ill", "Mill"            => true
+  "Mill * Lane", "Mill Lane"   => true
+  "Mill * Lane", "Mill Dolane" => false
+  "Mill ? Lane", "Mill Lane"   => false
+  "Mill?* Lane", "Mill Lane"   => false
 }
 
 test "a guess is searched for as anything, unless it's trusted" {

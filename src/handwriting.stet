@@ -53,6 +53,8 @@ fn each_step(marks: [Mark], done: Int, text: [Char], size: Int, offer: fn(Step))
 
   mark = marks.get(done) else return
   one = Step { marks: 1, characters: 1, doubt: 0, owner: done }
+  if mark.is_gap() and left.first() == ' ' { each_wide_gap(marks, done, offer) }
+
   match mark.ink {
     :certain(character) => if left.first() == character { offer(one) }
     :blot => if left.size > 0 { offer(one) }
@@ -73,6 +75,20 @@ fn each_step(marks: [Mark], done: Int, text: [Char], size: Int, offer: fn(Step))
           and run_together.has((guessed, next, actual)) {
         offer(Step { ..one, marks: 2, doubt: lookalike_doubt })
       }
+    }
+  }
+}
+
+// Two gaps are one wide gap, if the smears and guesses between them are nothing.
+fn each_wide_gap(marks: [Mark], first: Int, offer: fn(Step)) {
+  var doubt = 0
+  for at in first + 1..marks.size {
+    if marks[at].is_gap() {
+      offer(Step { marks: at + 1 - first, characters: 1, doubt, owner: first })
+    } else if marks[at].ink is :guess(_) {
+      doubt += misreading_doubt
+    } else if marks[at].ink is not :smear {
+      return
     }
   }
 }
