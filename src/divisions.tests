@@ -68,6 +68,12 @@ test "each word that README.md lists announces an apartment" {
   expect apartments_of("12 Mill Lane {word} 3, Ashford, 4021") == "3"
 }
 
+test "a # may follow the word, however it's spaced or damaged" {
+  word = each("", "Apt", "Apt.", "Apartment", "Flat", "Unit", "Suite")
+  sign = each("#", " #", "# ", " # ", " [#] ", " *# ", " #* ")
+  expect apartments_of("12 Mill Lane, {word}{sign}3, Ashford, 4021").split('|').has("3")
+}
+
 test "a street may be named Flat" {
   expect divisions_of("12 Flat Rock Road, Ashford").has("12/FLAT ROCK ROAD/ASHFORD/")
 }
