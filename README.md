@@ -36,7 +36,7 @@ Type the address lines, without the recipient's name or the country. Leave out w
 | `*` | an unreadable stretch of any length, which may run from one part of the address into the next |
 | `1[7]` | a guess |
 | `~17 Mill Lane` | an uncertain line, in which every character is a guess |
-| `Apt 3`, `Flat 3`, `Unit 3`, `Suite 3`, `#3` | an apartment |
+| `Apt 3`, `Flat 3`, `Unit 3`, `Suite 3`, `#3`, `Apt #3` | an apartment |
 
 **Doubt** is how wrong your guesses would have to be. A lookalike, such as 1 for 7 or rn for m, adds 2. Any other wrong, missed or extra character adds 5, and a former address adds 1. An address is recommended if every list was read in full, its doubt is at most 9, every rival has at least 4 more, and it needs no apartment or you read which one.
 

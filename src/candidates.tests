@@ -54,6 +54,7 @@ test quay_street_for {
   "5 Quay St*#12 Ashford"        => :known("12")
   "5 Quay Street Apt * 12"       => :known("12")
   "5 Quay Street Apt # 12"       => :known("12")
+  "5 Quay Street Apt ? 12"       => :known("12")
   "5 Quay Street A*#12"          => :known("12")
   "5 Quay Street Apt 1*ford"     => :unknown
   "5 Quay Street Apt 12*ford"    => :unknown

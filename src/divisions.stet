@@ -43,7 +43,7 @@ const apartment_words: List<Text> = ["APT", "APT.", "APARTMENT", "FLAT", "SUITE"
 
 // What may stand before an apartment's number.
 pub const announcements: List<Text> =
-  apartment_words + apartment_words.map(word => "{word} #") + ["#"]
+  apartment_words.flat_map(word => ["{word}", "{word}#", "{word} #"]) + ["#"]
 
 // The marks that a cut can't fall on.
 spec fn solid(marks: [Mark]) -> [Mark] {
@@ -213,11 +213,16 @@ fn announcement_cuts(marks: [Mark]) -> List<([Mark], [Mark])> {
   }
 
   var found = word_cuts(marks)
-  if marks.find_where(mark => mark.seen() == '#') is some(at) {
+  if marks.find_where(mark => mark.seen() == '#') is some(at) and marks.get(at + 1)?.seen() != ' ' {
     found.push((marks[..at + 1], marks[at + 1..]))
   }
 
-  found.filter(((first, _)) => announces_apartment(first))
+  // A smear that stands after the word is left to the number, or each division would come twice.
+  found.filter(((first, _)) => not ends_in_lone_smear(first) and announces_apartment(first))
+}
+
+fn ends_in_lone_smear(marks: [Mark]) -> Bool {
+  marks is [.., gap, last] and gap.is_gap() and last.ink is :smear
 }
 
 // Each way to take an apartment's number off some marks, with what remains. A smear that stands
@@ -231,19 +236,25 @@ fn number_cuts(marks: [Mark]) -> List<([Mark], [Mark])> {
     found.append(word_cuts(rest))
   }
 
-  found
+  found.filter(((number, _)) => not number.any(mark => mark.is_gap()))
 }
 
-// Each way to take a first word off some marks, with what remains. It can end at the first gap, or
-// under a smear, which both sides then keep.
+// Each way to take a word or two off some marks, with what remains. They can end at a gap, or under
+// a smear, which both sides then keep.
 fn word_cuts(marks: [Mark]) -> List<([Mark], [Mark])> {
   claim every cut in result { solid(marks) == solid(cut.0) + solid(cut.1) }
 
-  end = marks.find_where(mark => mark.is_gap()) else marks.size
-  var found: List<([Mark], [Mark])> = [(marks[..end], marks[min(end + 1, marks.size)..])]
+  var found = List<([Mark], [Mark])>()
+  for at in 0..=marks.size {
+    cut: ([Mark], [Mark]) = match marks.get(at) {
+      none => (marks, marks[at..])
+      some(mark) if mark.is_gap() => (marks[..at], marks[at + 1..])
+      some(mark) if mark.ink is :smear => (marks[..at + 1], marks[at..])
+      else => continue
+    }
 
-  for at in 0..end {
-    if marks[at].ink is :smear { found.push((marks[..at + 1], marks[at..])) }
+    if words_of(cut.0).size > 2 { break }
+    found.push(cut)
   }
 
   found
