@@ -42,6 +42,21 @@ test apartment_for {
   "Mill* *a* 3"          => :unknown
 }
 
+fn two_word_apartment_for(typed: Str) -> Apartment? {
+  ranked_for(typed, ["5/Quay Street/Ashford/4022/1/1 A/B 2/2/3"]).first()?.apartment
+}
+
+test two_word_apartment_for {
+  "5 Quay Street Apt 1 *"         => :unknown
+  "Flat 1 ?, Quay Street"         => :unknown
+  "5 Quay Street Apt 1 [A]"       => :unknown
+  "5 Quay Street Apt * 2"         => :unknown
+  "5 Quay Street Apt 1 A Ashford" => :known("1 A")
+  "Flat B 2, 5 Quay Street"       => :known("B 2")
+  "5 Quay Street Apt 1 Ashford"   => :known("1")
+  "5 Quay Street Apt 3 *"         => :known("3")
+}
+
 fn quay_street_for(typed: Str) -> Apartment? {
   ranked_for(typed, ["5/Quay Street/Ashford/4022/1/2/12"]).first()?.apartment
 }
