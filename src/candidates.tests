@@ -144,3 +144,18 @@ test "a smear in a gap counts against no house, since it may hide nothing" (seed
     }
   }
 }
+
+test "however a label is damaged, its house fits, with the sender's apartment or none" (seed: u64) {
+  set_time_limit(120s)
+  var rng = random.new(seed)
+  var doubts = Doubts.new()
+  for house in worlds.generate(edit rng).houses {
+    if house.building.apartments.is_empty() { continue }
+    label_left = scraps.generate(edit rng, house)
+    if not label_left.is_laid_out { continue }
+    all_divisions = divisions.divide(label.parse(label_left.typed) catch :illegible { continue })
+    found = weigh(house.building, house.forms(), all_divisions, edit doubts)
+    expect found is not none
+    if found?.apartment is some(:known(number)) { expect label_left.apartment == number }
+  }
+}

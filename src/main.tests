@@ -469,7 +469,8 @@ fn check_rules(world: World, truth: worlds.House, label_left: Scraps, max_rows: 
     // Rule 4.
     if apartment is some(number) {
       spaced = label_left.typed.replace("[#]", " ").replace("#", " ").replace(",", " ")
-      expect spaced.words().has(number)
+      expect " {spaced.words().list().join(" ")} ".contains(" {number} ")
+      if label_left.is_laid_out and house == truth { expect label_left.apartment == number }
     }
   }
 

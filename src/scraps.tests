@@ -2,16 +2,18 @@
 import random { Rng }
 import ./worlds { House, pick }
 
-// `is_laid_out` is false if too little is left of the word Apt for it to count.
-pub data Scraps { typed: Text, is_laid_out: Bool, has_wrong_guess: Bool }
+// `is_laid_out` is false if too little is left of the word Apt for it to count. `apartment` is
+// the one that the sender wrote.
+pub data Scraps { typed: Text, is_laid_out: Bool, has_wrong_guess: Bool, apartment: Text? }
 
-type Role = text | separator | announcement
+type Role = text | separator | announcement | apartment
 data Stretch { written: Text, role: Role = :text }
 
 pub fn generate(edit rng: Rng, house: House) -> Scraps {
   damage_rate = pick(edit rng, [0.0, 0.1, 0.3])
   var typed = "", has_wrong_guess = false, smear_left = 0
   var is_laid_out = true
+  var apartment: Text? = none
   for stretch in write_label(edit rng, house) {
     var certain = ""
     for character in stretch.written.chars {
@@ -34,9 +36,10 @@ pub fn generate(edit rng: Rng, house: House) -> Scraps {
     }
 
     if stretch.role is :announcement { is_laid_out = certain == "#" or certain.size >= 2 }
+    if stretch.role is :apartment { apartment = stretch.written }
   }
 
-  Scraps { typed, is_laid_out, has_wrong_guess }
+  Scraps { typed, is_laid_out, has_wrong_guess, apartment }
 }
 
 fn write_label(edit rng: Rng, house: House) -> List<Stretch> {
@@ -46,7 +49,7 @@ fn write_label(edit rng: Rng, house: House) -> List<Stretch> {
   if not house.building.apartments.is_empty() and rng.chance(0.7) {
     word = pick(edit rng, ["Apt", "Flat", "Suite", "#"])
     gap = Stretch { written: if word == "#" { "" } else { " " }, role: :separator }
-    number = Stretch { written: pick(edit rng, house.building.apartments) }
+    number = Stretch { written: pick(edit rng, house.building.apartments), role: :apartment }
     parts.insert(rng.below(parts.size + 1), [
       Stretch { written: word, role: :announcement },
       gap,

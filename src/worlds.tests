@@ -15,7 +15,7 @@ pub data World { houses: List<House> = [], streets: List<Street> = [] }
 // There are few of each, and they overlap, so that rivals are common.
 const numbers: List<Text> = ["1", "11", "17", "71", "41", "7B"]
 const names: List<Text> = ["Mill Way", "Hill Way", "Hall Row", "Flat Row"]
-const apartment_lists: List<List<Text>> = [[], [], [], ["1"], ["1", "17", "2B"]]
+const apartment_lists: List<List<Text>> = [[], [], [], ["1"], ["1", "17", "2B", "1 A", "B 1"]]
 
 pub fn pick<T: Copy>(edit rng: Rng, items: [T]) -> T { items[rng.below(items.size)] }
 
