@@ -24,6 +24,7 @@
 - A `*` or a guess between two gaps may be nothing, so `Mill * Lane` fits both Mill Lane and Mill Pond Lane.
 - The word that announces an apartment needs a legible character. A wrong guess in it adds doubt if another of its characters is certain, and otherwise it isn't recognized.
 - A smear may run into that word, on into the number, or out of the number. If one joins the word to something else, the number can show one letter at most, not counting guesses if the word has two letters and one is certain. If just one letter of such a word is left, as in `5 Quay St*t 12`, the label also needs a building number, and the apartment has to show a digit.
+- An apartment's number is one word, or two if one of them has at most three characters and no digit, as in `1 A`.
 - A label with an apartment only fits buildings that list one that fits. If its digits could as well be the building's number, no apartment is given.
 - Towns and postal codes are taken never to change. A number that was vacated and later reused has none of its earlier past.
 - A street's changes that share a date happened at once, however the server orders or splits them. Every change that it lists is taken to have happened, even one that's dated in the future.

@@ -236,7 +236,16 @@ fn number_cuts(marks: [Mark]) -> List<([Mark], [Mark])> {
     found.append(word_cuts(rest))
   }
 
-  found.filter(((number, _)) => not number.any(mark => mark.is_gap()))
+  found.filter(((number, _)) => could_be_one_number(words_of(number)))
+}
+
+// Of two words, one is short and needs no digit, as in "1 A". So "Flat 3 12 Mill Lane" keeps its
+// building number, and the whole street needn't be read.
+fn could_be_one_number(words: [[Mark]]) -> Bool {
+  words.size < 2 or words.any(word => {
+    word.count(mark => mark.ink is not :smear) <= 3
+      and not word.any(mark => mark.ink is :certain(character) and unicode.is_digit(character))
+  })
 }
 
 // Each way to take a word or two off some marks, with what remains. They can end at a gap, or under
