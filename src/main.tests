@@ -249,6 +249,18 @@ test "an address that only lay between two changes of one day never existed" {
   })
 }
 
+test "where two streets were joined, one's moves don't take the other's mail" {
+  changes = [
+    `{"on": "1998-04-01", "former_name": "Dock Road"}`,
+    `{"on": "1998-04-01", "former_name": "Fish Row", "moves": [{"from": "1", "to": "101"}]}`,
+  ].map(change => json.decode<history.Change>(change))
+  Peers.add_past(Street { name: "Harbour Way", town: "Ashford", postcodes: ["4021"], changes })
+  for number in [1, 101] { Peers.add("{number}/Harbour Way/Ashford/4021") }
+  with_servers(() => {
+    expect outcome("1 Dock Road") == "1 No recommendation: no address clearly leads."
+  })
+}
+
 test "without the whole history, current addresses are ranked but not recommended" {
   with_towns(() => {
     set_peer_behavior(
