@@ -105,3 +105,14 @@ test "a house's forms are just the addresses that it has had" (seed: u64) {
     }
   }
 }
+
+test "no house loses an address that it had before its street was joined to another" (seed: u64) {
+  var rng = random.new(seed)
+  (street, houses) = worlds.joined_streets(edit rng)
+  var register = Register.new()
+  register.add(street)
+  for house in houses {
+    forms = register.forms(house.building)
+    expect house.forms().all(had => forms.any(form => form.address == had.address))
+  }
+}

@@ -33,6 +33,32 @@ pub fn generate(edit rng: Rng) -> World {
   world
 }
 
+// Two streets, each with a past of its own, become one. A house whose number is taken gets a new
+// one.
+pub fn joined_streets(edit rng: Rng) -> (Street, List<House>) {
+  var world = World {}
+  pair = rng.sample(names, 2)
+  for name in pair { world.add_street(edit rng, name, "Ash", ["40"]) }
+
+  on = time.Date.of(2000, 1, 1) else panic("a real date")
+  var changes = world.streets.flat_map(street => copy street.changes)
+    + pair.map(name => Change { on, former_name: name })
+  var taken = Set<Text>()
+  for edit house in world.houses {
+    house.past.push(Form { address: house.building.address(), until: on })
+    house.building.street = "New Way"
+    from = copy house.building.number
+    if taken.has(from) {
+      house.building.number = "10{from}"
+      changes.push(Change { on, moves: [Move { from, to: house.building.number }] })
+    }
+
+    taken.add(from)
+  }
+
+  (Street { name: "New Way", town: "Ash", postcodes: ["40"], changes }, world.houses)
+}
+
 fn World.add_street(edit self, edit rng: Rng, last_name: Str, town: Str, postcodes: [Text]) {
   days = rng.below(4)
   var name: Text = if days == 0 { last_name } else { pick(edit rng, names) }
