@@ -6,7 +6,7 @@
 - **Is it inventing to complete `Apt 1?` when only apartment 12 fits?** We say yes, and leave it out.
 - **Does `Ln` match `Lane`?** We say no, since certain characters have to match exactly. The clerk can type `L*n*`. Only case, Unicode composition and the width of a gap are ignored.
 - **How much of the word `Apt` has to be left?** Rule 5 only covers a label that has as much as "Other rules" asks for. So nothing fits `5 Quay Street ??? 12` or `5 Quay St*2, Ashford`, and the clerk has to leave the apartment out. With less, any number could be an apartment's, and `A*ford` or `L*n*` would hold one.
-- **What if a street lost two names on one day?** We take it to have had both, with every number, since the history doesn't say which buildings had which.
+- **What if a street lost two names on one day?** We take it to have been two streets. The history doesn't say which buildings were on which, so each is taken to have had both names, and may or may not have had a part in that day's moves and in any earlier change. The right house is then always ranked, but rule 1 is weaker: `7 Fish Row` is delivered to what was 7 Dock Road, if Fish Row never had a 7. To do better, each move would have to name its street.
 
 ## Rules that must always hold
 1. Every character that I marked as certain is in each address I'm shown, as it is now or as it once was.

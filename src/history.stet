@@ -98,6 +98,7 @@ pub fn Street.former_forms(self, building: Building) -> List<Form> {
 
   var found = List<Form>()
   var names: List<Text> = [building.street], numbers: List<Text> = [building.number]
+  var was_several = false
   by_date = @changes.sorted_by(change => change.on)
   for day in reverse by_date.chunks_by(change => change.on) {
     invariant every name in names { name == building.street or @lost_name(name) }
@@ -106,8 +107,15 @@ pub fn Street.former_forms(self, building: Building) -> List<Form> {
     prove every change in day { @changes.has(change) }
     lost_names = day.filter_map(change => change.former_name)
     moves = day.flat_map(change => change.moves)
-    earlier_names = if lost_names.is_empty() { names } else { each_once(lost_names) }
-    earlier_numbers = numbers_before(moves, numbers)
+
+    // A street that lost two names at once was two streets. The history doesn't say which of them
+    // a move of that day or an earlier change was on, so each building may have been left out of
+    // it.
+    keeps_names = was_several or lost_names.is_empty()
+    earlier_names = each_once(if keeps_names { lost_names + copy names } else { lost_names })
+    was_several = was_several or earlier_names.size > 1
+    renumbered = numbers_before(moves, numbers)
+    earlier_numbers = each_once(if was_several { renumbered + copy numbers } else { renumbered })
     prove every move in moves { @lost_number(move.from) }
     for name in earlier_names {
       for number in earlier_numbers {
