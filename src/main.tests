@@ -235,6 +235,24 @@ test "a number that has changed hands is too close to call" {
   })
 }
 
+test "what a spot really says never points away from the right address" {
+  for street in ["Mill Hill", "Mill Lane", "Mill Road"] { Peers.add("17/{street}/Ashford/4021") }
+  with_servers(() => {
+    // The first smear hides "il" whichever street it is.
+    advice = recover("17 M*l*, Ashford, 4021").stdout.cut_text("Look again ").1
+    expect advice?.starts_with("at line 1, column 7:") == true
+    expect advice?.contains(`" LANE" points to 17 Mill Lane`) == true
+  })
+}
+
+test "a spot may say what a former address had there" {
+  with_towns(() => {
+    expect recover("12, *, Ashford").stdout.contains(`"DOCK ROAD" points to 14 Harbour Way`)
+    expect recover("1? Harbour Way, Ashford").stdout
+      .contains(`"2" points to 12 Harbour Way, Ashford 4021, or 1 more`)
+  })
+}
+
 test "an address that only lay between two changes of one day never existed" {
   moved = `{"on": "1998-04-01", "moves": [{"from": "12", "to": "14"}, {"from": "90", "to": "12"}]}`
   renamed = `{"on": "1998-04-01", "former_name": "Dock Road"}`
