@@ -1,4 +1,8 @@
+import random { Rng }
+import ./divisions
 import ./helpers { ranked_for }
+import ./history { Register }
+import ./worlds { pick }
 
 fn clue_for(typed: Str) -> Text? {
   town: [Str] = [
@@ -47,4 +51,53 @@ test "a smear across fields reads as one" {
 
 test "an apartment's number is never offered as a reading" {
   expect clue_for("Apt ?, 5 Quay Street, 4021") == "town ASHFORD[0] OXFORD[1]"
+}
+
+// A label of one line, with what each unreadable mark hides, by its column.
+data Smudged { typed: Text = "", hidden: Map<Int, Text> = Map() }
+
+fn Smudged.add_part(edit self, edit rng: Rng, part: Str) {
+  var left = part
+  while not left.is_empty() {
+    mark = pick(edit rng, ["", "", "", "*", "?"])
+    size = if mark == "*" { rng.below(min(left.size, 4) + 1) } else { 1 }
+
+    // Two smears in a row would be read as one.
+    if mark == "*" and @typed.ends_with("*") { continue }
+    @typed += if mark == "" { left[..size] } else { mark }
+    @hidden[@typed.size] = left[..size].upper_ascii()
+    left = left[size..]
+  }
+
+  @typed += ","
+}
+
+test "what the spot really hides points to the right house" (seed: u64) {
+  set_time_limit(120s)
+  var rng = random.new(seed)
+  world = worlds.generate(edit rng)
+  var register = Register.new()
+  for street in world.streets { register.add(street) }
+  buildings = world.houses.map(house => copy house.building)
+
+  for truth in world.houses {
+    written = pick(edit rng, truth.forms()).address
+    var smudged = Smudged {}
+    for field in Field.all {
+      if rng.chance(0.7) { smudged.add_part(edit rng, written.get(field)) }
+    }
+
+    all_divisions = divisions.divide(label.parse(smudged.typed) catch :illegible { continue })
+    ranked = candidates.rank_all(buildings, register, all_divisions)
+    clue = best_clue(ranked) else continue
+    really: Text = match clue.spot {
+      :marked(mark) => smudged.hidden[mark.place.column]
+      :missing(field) => written.get(field).upper_ascii()
+    }
+
+    own = clue.outcomes.filter(
+      outcome => outcome.positions.any(at => ranked[at].building == truth.building)
+    )
+    expect own.any(outcome => outcome.reading == really) or own == clue.outcomes
+  }
 }
