@@ -30,5 +30,5 @@
 - A street's changes that share a date happened at once, however the server orders or splits them. Every change that it lists is taken to have happened, even one that's dated in the future.
 - If a list is too long, the rows that are left go to the guesses as typed, and then to the start of the list. That gives a ranking, but never a recommendation.
 - A call is tried up to three times. After that, its server isn't asked again, and what was found so far is ranked.
-- The spot is chosen among the addresses within 3 of the leader, or else the leader and the runners-up. It may be a guess or a missing part, but is never just in the apartment number. For a smear that runs into one, only what it hides of the other parts is shown.
+- The spot is chosen among the addresses within 3 of the leader, or else the leader and the runners-up. It may be a guess or a missing part, but is never just in the apartment number. An address may have several readings there, if it also fits under a former name or number, or its smears could be shared out in several ways. For a smear that runs into an apartment, only what it hides of the other parts is shown.
 - A label's size isn't limited. A long one that's all guesses, or has many smears (`*`), takes seconds and hundreds of counts.

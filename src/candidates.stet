@@ -81,17 +81,7 @@ pub fn weigh(
     (found.apartment is :not_needed) == building.apartments.is_empty()
   }
 
-  ways = forms.flat_map(
-    form => all_divisions
-      .filter(division => is_possible(division, form.address, building.apartments))
-      .map(division => (form, division))
-  )
-  prove every form in forms {
-    every division in all_divisions {
-      if agrees(division, form.address, building.apartments) { ways.has((form, division)) }
-    }
-  }
-
+  ways = ways_to_fit(building, forms, all_divisions)
   (form, division) =
     try ways.min_by(((form, division)) => doubt(division, form, building.apartments, edit doubts))
 
@@ -113,6 +103,31 @@ pub fn weigh(
     doubt: doubt(division, form, building.apartments, edit doubts),
     apartment,
   }
+}
+
+// Each way in which the label could be this building's.
+pub fn ways_to_fit(
+  building: Building,
+  forms: [Form],
+  all_divisions: [Division],
+) -> List<(Form, Division)> {
+  claim every way in result {
+    forms.has(way.0)
+      and all_divisions.has(way.1)
+      and agrees(way.1, way.0.address, building.apartments)
+  }
+
+  claim every form in forms {
+    every division in all_divisions {
+      if agrees(division, form.address, building.apartments) { result.has((form, division)) }
+    }
+  }
+
+  forms.flat_map(
+    form => all_divisions
+      .filter(division => is_possible(division, form.address, building.apartments))
+      .map(division => (form, division))
+  )
 }
 
 fn is_possible(division: Division, written: Address, apartments: [Text]) -> Bool {
@@ -143,7 +158,7 @@ fn apartment_read(marks: [Mark], apartments: [Text]) -> Text? {
 }
 
 // The division has to be possible for this form.
-fn doubt(division: Division, form: Form, apartments: [Text], edit doubts: Doubts) -> Int {
+pub fn doubt(division: Division, form: Form, apartments: [Text], edit doubts: Doubts) -> Int {
   var total = if form.until is none { 0 } else { former_address_doubt }
   for field in Field.all {
     total += part_doubt(division.fields.get(field), form.address.get(field), edit doubts)

@@ -81,64 +81,84 @@ fn each_step(marks: [Mark], done: Int, text: [Char], size: Int, offer: fn(Step))
 
 // Two gaps are one wide gap, if the smears and guesses between them are nothing.
 fn each_wide_gap(marks: [Mark], first: Int, offer: fn(Step)) {
-  var doubt = 0
+  var total = 0
   for at in first + 1..marks.size {
     if marks[at].is_gap() {
-      offer(Step { marks: at + 1 - first, characters: 1, doubt, owner: first })
+      offer(Step { marks: at + 1 - first, characters: 1, doubt: total, owner: first })
     } else if marks[at].ink is :guess(_) {
-      doubt += misreading_doubt
+      total += misreading_doubt
     } else if marks[at].ink is not :smear {
       return
     }
   }
 }
 
-// The least doubtful way to some point, and the step that it ends with.
-data Route { doubt: Int, last: Step }
-
-// `readings` has what each mark turns out to be.
-pub data Alignment { doubt: Int, readings: List<Text> }
-
-// Finds the least doubtful way to read the marks as the text. There's one just if they fit it.
-pub fn align(marks: [Mark], text: [Char]) -> Alignment? {
-  width = text.size + 1
-  var routes: List<Route?> = List.filled((marks.size + 1) * width, none)
-  routes[0] = Route { doubt: 0, last: Step { marks: 0, characters: 0, doubt: 0, owner: 0 } }
+// At [done][size], the least doubt with which `done` marks can be read as `size` characters.
+fn least_doubts(marks: [Mark], text: [Char]) -> List<List<Int?>> {
+  var least: List<List<Int?>> = List.filled(marks.size + 1, List.filled(text.size + 1, none))
+  least[0][0] = 0
   for done in 0..=marks.size {
     for size in 0..=text.size {
-      so_far = routes[done * width + size]?.doubt else continue
+      so_far = least[done][size] else continue
       each_step(marks, done, text, size, step => {
-        edit best = routes[(done + step.marks) * width + size + step.characters]
-        doubt = so_far + step.doubt
-        if best is none or (best is some(route) and doubt < route.doubt) {
-          best = Route { doubt, last: step }
+        edit best = least[done + step.marks][size + step.characters]
+        total = so_far + step.doubt
+        best = min(total, best else total)
+      })
+    }
+  }
+
+  least
+}
+
+// The doubt of the best way to read the marks as the text. There's one just if they fit it.
+pub fn doubt(marks: [Mark], text: [Char]) -> Int? {
+  least_doubts(marks, text)[marks.size][text.size]
+}
+
+// The reading of the mark at `owner` is being traced back from `end` in the text.
+data Trail { owner: Int, end: Int }
+
+// For each mark, all that it could turn out to be in a best way. There may be several, as the first
+// smear of "M*L*" is "I" or "IL" in "MILL".
+pub fn readings(marks: [Mark], text: [Char]) -> List<Set<Text>> {
+  least = least_doubts(marks, text)
+  var found = List.filled(marks.size + 1, Set<Text>())
+  var trails = List.filled(marks.size + 1, List.filled(text.size + 1, Set<Trail>()))
+  trails[marks.size][text.size].add(Trail { owner: marks.size, end: text.size })
+  for done in reverse 0..=marks.size {
+    for size in reverse 0..=text.size {
+      so_far = least[done][size] else continue
+      each_step(marks, done, text, size, step => {
+        next = done + step.marks
+        reached = size + step.characters
+        if least[next][reached] != so_far + step.doubt { return }
+        for trail in trails[next][reached].keys() {
+          if step.owner == trail.owner {
+            trails[done][size].add(trail)
+          } else if step.owner < trail.owner {
+            found[trail.owner].add(label.as_text(text[reached..trail.end]))
+            for skipped in step.owner + 1..trail.owner { found[skipped].add("") }
+            trails[done][size].add(Trail { owner: step.owner, end: reached })
+          }
         }
       })
     }
   }
 
-  doubt = try routes[routes.size - 1]?.doubt
-  var readings = List.filled(marks.size, Text()), at = routes.size - 1
-  while at > 0 {
-    step = routes[at]?.last else panic("each step starts from a point that was reached")
-    for character in reverse text[at % width - step.characters..at % width] {
-      readings[step.owner].insert(0, "{character}")
-    }
-
-    at -= step.marks * width + step.characters
-  }
-
-  Alignment { doubt, readings }
+  for trail in trails[0][0] { found[trail.owner].add(label.as_text(text[..trail.end])) }
+  found.truncate(marks.size)
+  found
 }
 
-// Remembers alignments' doubts. Divisions share their pieces, and buildings their streets and
+// Remembers doubts. Divisions share their pieces, and buildings their streets and
 // towns, so a label that's mostly guesses asks for the same few over and over.
 pub type Doubts { known: Map<List<Mark>, Map<Text, Int?>> }
   claim every marks, by_text in @known {
     every text, doubt in by_text { doubt == doubt_for(marks, text) }
   }
 
-fn doubt_for(marks: [Mark], text: Str) -> Int? { align(marks, label.capitals(text))?.doubt }
+fn doubt_for(marks: [Mark], text: Str) -> Int? { doubt(marks, label.capitals(text)) }
 
 pub fn Doubts.new() -> Doubts { Doubts { known: Map() } }
 

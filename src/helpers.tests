@@ -5,6 +5,7 @@ import ./candidates { Candidate }
 import ./divisions
 import ./history { Register }
 import ./label { Mark }
+import ./spots { Clue }
 
 // The marks of a label that has one phrase.
 pub fn marks_of(typed: Str) -> List<Mark> { label.parse(typed).phrases[0] }
@@ -73,4 +74,9 @@ pub fn building_at(written: Str) -> Building {
 pub fn ranked_for(typed: Str, buildings: [Str]) -> List<Candidate> {
   all_divisions = divisions.divide(label.parse(typed))
   candidates.rank_all(buildings.map(written => building_at(written)), Register.new(), all_divisions)
+}
+
+pub fn clue_among(typed: Str, buildings: [Str]) -> Clue? {
+  all_divisions = divisions.divide(label.parse(typed))
+  spots.best_clue(ranked_for(typed, buildings), Register.new(), all_divisions)
 }

@@ -7,6 +7,7 @@ import ./divisions
 import ./label { Label }
 import ./report
 import ./search
+import ./spots
 import ./verdict
 
 // Works from the scraps of a damaged mailing label to a deliverable address.
@@ -36,10 +37,11 @@ fn main() -> u8 {
     last read_label returned typed and searched == divisions.divide(typed)
   }
 
-  claim before report.write(decided, shown, _, _) {
+  claim before report.write(decided, shown, advised, _, _) {
     last search.run(_, searched, _) returned found
       and shown == candidates.rank_all(found.buildings.keys(), found.register, searched)
       and decided == verdict.decide(shown, found.unread.size)
+      and advised == spots.best_clue(shown, found.register, searched)
   }
 
   claim before Console.print(printed) {
@@ -47,7 +49,7 @@ fn main() -> u8 {
   }
 
   // Mail is never sent anywhere while a list is unread.
-  claim before report.write(decided, _, _, _) {
+  claim before report.write(decided, _, _, _, _) {
     last search.run returned found and (decided is not :deliver or found.unread.is_empty())
   }
 
@@ -59,9 +61,10 @@ fn main() -> u8 {
   findings = search.run(urls, all_divisions, options.max_rows)
   ranked = candidates.rank_all(findings.buildings.keys(), findings.register, all_divisions)
   decision = verdict.decide(ranked, findings.unread.size)
+  clue = spots.best_clue(ranked, findings.register, all_divisions)
 
   unread = findings.unread.map(list => list.describe())
-  Console.print(report.write(decision, ranked, unread, options.top).trim_end())
+  Console.print(report.write(decision, ranked, clue, unread, options.top).trim_end())
   if decision is :deliver { return recommended }
   if findings.unread.any(list => list.is_server_fault()) { server_failed } else { not_recommended }
 }

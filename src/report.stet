@@ -1,15 +1,21 @@
 // What the clerk is shown.
 import printf
 import ./candidates { Candidate }
-import ./spots { Spot }
+import ./spots { Clue, Spot }
 import ./verdict { Verdict }
 
 // `unread` describes each list that wasn't read in full. Each table has at most `top` rows.
-pub fn write(decision: Verdict, ranked: [Candidate], unread: [Text], top: Int) -> Text {
+pub fn write(
+  decision: Verdict,
+  ranked: [Candidate],
+  clue: Clue?,
+  unread: [Text],
+  top: Int,
+) -> Text {
   claim result.starts_with(printable(headline(decision, ranked)))
 
   var written = printable(headline(decision, ranked)) + printable_lines(bullets(unread, top))
-  for section in [ranking(ranked, top), advice(ranked, top)] {
+  for section in [ranking(ranked, top), advice(ranked, clue, top)] {
     if not section.is_empty() { written += "\n" + printable_lines(section) }
   }
 
@@ -80,10 +86,9 @@ fn ranking(ranked: [Candidate], top: Int) -> List<Text> {
   lines + overflow(ranked.size, top)
 }
 
-fn advice(ranked: [Candidate], top: Int) -> List<Text> {
+fn advice(ranked: [Candidate], best_clue: Clue?, top: Int) -> List<Text> {
   if ranked.size < 2 { return [] }
-  clue =
-    spots.best_clue(ranked) else return ["No unreadable spot tells the leading addresses apart."]
+  clue = best_clue else return ["No unreadable spot tells the leading addresses apart."]
   var lines: List<Text> = ["Look again {spot_name(clue.spot)}:"]
   for outcome in clue.outcomes.first_items(top) {
     reading: Text = if outcome.reading.is_empty() { "nothing" } else { "\"{outcome.reading}\"" }

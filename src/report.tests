@@ -1,4 +1,4 @@
-import ./helpers { ranked_for }
+import ./helpers { clue_among, ranked_for }
 
 fn report_for(typed: Str, unread: [Text] = [], top: Size = 10) -> Text {
   town: [Str] = [
@@ -10,7 +10,7 @@ fn report_for(typed: Str, unread: [Text] = [], top: Size = 10) -> Text {
     "9/Bad\u{1b}[2J\nRoad/Ashford/4023",
   ]
   ranked = ranked_for(typed, town)
-  write(verdict.decide(ranked, unread.size), ranked, unread, top)
+  write(verdict.decide(ranked, unread.size), ranked, clue_among(typed, town), unread, top)
 }
 
 test "a recommendation comes first" {

@@ -1,7 +1,5 @@
 import random { Rng }
-import ./divisions
-import ./helpers { ranked_for }
-import ./history { Register }
+import ./helpers { clue_among }
 import ./worlds { pick }
 
 fn clue_for(typed: Str) -> Text? {
@@ -13,7 +11,7 @@ fn clue_for(typed: Str) -> Text? {
     "5/Quay Street/Ashford/4021/1",
     "5/Quay Street/Oxford/4021/2",
   ]
-  clue = try best_clue(ranked_for(typed, town))
+  clue = try clue_among(typed, town)
   spot = match clue.spot {
     :marked(mark) => "{mark.place.line}:{mark.place.column}"
     :missing(field) => "{field.name}"
@@ -42,7 +40,7 @@ test "a guess is a spot, and far rivals don't count" {
 
 test "it's better to part the two leaders than to drop a third" {
   town: [Str] = ["17/Hill Lane/Ash/1", "17/Mill Lane/Ash/1", "11/Mill Lane/Ash/1"]
-  expect best_clue(ranked_for("1[7] ?ill Lane", town))?.outcomes[0].reading == "H"
+  expect clue_among("1[7] ?ill Lane", town)?.outcomes[0].reading == "H"
 }
 
 test "a smear across fields reads as one" {
@@ -89,7 +87,7 @@ test "what the spot really hides points to the right house" (seed: u64) {
 
     all_divisions = divisions.divide(label.parse(smudged.typed) catch :illegible { continue })
     ranked = candidates.rank_all(buildings, register, all_divisions)
-    clue = best_clue(ranked) else continue
+    clue = best_clue(ranked, register, all_divisions) else continue
     really: Text = match clue.spot {
       :marked(mark) => smudged.hidden[mark.place.column]
       :missing(field) => written.get(field).upper_ascii()
