@@ -11,7 +11,8 @@ pub shared type Servers {
   pub counted: List<Text> = [],  // each search that was counted, such as "street=MILL*"
   pub listed: List<Text> = [],   // each search whose first page was fetched
   pub rows_sent: Int = 0,
-  pub overcount: Int = 0,  // added to each count that isn't 0
+  pub overcount: Int = 0,                  // added to each count that isn't 0
+  pub pages_left: Map<Text, Int> = Map(),  // until each server that's named here goes down
 }
 
 const page_size = 7
@@ -24,8 +25,15 @@ pub fn Servers.add_past(edit self, street: Street) { @streets.push(street) }
 
 pub fn Servers.miscount(edit self) { @overcount = 1 }
 
+pub fn Servers.go_down_after(edit self, server: Str, pages: Int) { @pages_left[server] = pages }
+
 pub Servers is Peers {
   fn respond(edit self, request: PeerRequest) -> FakeResponse {
+    if edit @pages_left.get(request.peer) is some(left) {
+      if left == 0 { return FakeResponse { status: 503 } }
+      if request.query.has("limit") { left -= 1 }
+    }
+
     if request.peer == "history" { return changed_streets(request, @streets) }
 
     terms = ["number", "street", "town", "postcode"].filter_map(name => {

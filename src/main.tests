@@ -162,6 +162,14 @@ test "a directory that fails, or talks nonsense, is reported" {
   })
 }
 
+test "the pages that came before a failure are ranked" {
+  with_towns(() => {
+    Peers.go_down_after("directory", pages: 2)
+    run = recover("Mill Lane, Oxford", "--top 99")
+    expect run.exit_code == 3 and shown(run).size == 14
+  })
+}
+
 test "a former address is followed to the current one" {
   with_towns(() => {
     expect outcome("3 Dock Road") == "0 Deliver to: 3 Harbour Way, Ashford 4021"
