@@ -11,6 +11,8 @@ pub shared type Servers {
   pub counted: List<Text> = [],  // each search that was counted, such as "street=MILL*"
   pub listed: List<Text> = [],   // each search whose first page was fetched
   pub rows_sent: Int = 0,
+  pub streets_sent: Int = 0,
+  pub refused: Int = 0,
   pub overcount: Int = 0,                  // added to each count that isn't 0
   pub pages_left: Map<Text, Int> = Map(),  // until each server that's named here goes down
 }
@@ -30,11 +32,19 @@ pub fn Servers.go_down_after(edit self, server: Str, pages: Int) { @pages_left[s
 pub Servers is Peers {
   fn respond(edit self, request: PeerRequest) -> FakeResponse {
     if edit @pages_left.get(request.peer) is some(left) {
-      if left == 0 { return FakeResponse { status: 503 } }
+      if left == 0 {
+        @refused += 1
+        return FakeResponse { status: 503 }
+      }
+
       if request.query.has("limit") { left -= 1 }
     }
 
-    if request.peer == "history" { return changed_streets(request, @streets) }
+    if request.peer == "history" {
+      (reply, rows) = changed_streets(request, @streets)
+      @streets_sent += rows
+      return reply
+    }
 
     terms = ["number", "street", "town", "postcode"].filter_map(name => {
       request.query.get(name).map(pattern => "{name}={pattern}")
@@ -68,8 +78,8 @@ pub Servers is Peers {
   }
 }
 
-fn changed_streets(request: PeerRequest, streets: [Street]) -> FakeResponse {
-  if request.route != ["GET", "streets"] { return FakeResponse { status: 404 } }
+fn changed_streets(request: PeerRequest, streets: [Street]) -> (FakeResponse, Int) {
+  if request.route != ["GET", "streets"] { return (FakeResponse { status: 404 }, 0) }
   found = streets.filter(street => {
     names = street.changes.filter_map(change => change.former_name) + [street.name]
     names.any(name => allows(request, "street", name))
@@ -77,7 +87,7 @@ fn changed_streets(request: PeerRequest, streets: [Street]) -> FakeResponse {
       and street.postcodes.any(postcode => allows(request, "postcode", postcode))
   })
 
-  page(request, found.map(street => json.encode(street))).0
+  page(request, found.map(street => json.encode(street)))
 }
 
 fn allows(request: PeerRequest, name: Str, value: Str) -> Bool {

@@ -560,6 +560,24 @@ test "whatever fails, one of two equal rivals is never recommended" {
   })
 }
 
+test "whenever a server goes down, all that was sent is ranked, and it isn't asked again" {
+  on = time.Date.of(2000, 1, 1) else panic("a real date")
+  for n in 10..26 {
+    for number in 1..=9 { Peers.add("{number}/Quay {n}/Ash/4021") }
+    changes: List<history.Change> = [history.Change { on, former_name: "Dock {n}" }]
+    Peers.add_past(Street { name: "Quay {n}", town: "Ash", postcodes: ["4021"], changes })
+  }
+
+  server = each("directory", "history")
+  Peers.go_down_after(server, pages: each(1..=6))
+  with_servers(() => {
+    run = recover("Dock ??, Ash", "--top 999")
+    expect shown(run).size == Peers.rows_sent
+    if server == "history" { expect shown(run).size == 9 * Peers.streets_sent }
+    expect (run.exit_code, Peers.refused) is (1, 0) | (3, 3)
+  })
+}
+
 test "flaky servers give the right address or own up" {
   with_towns(() => {
     set_peer("directory", :flaky(20))
