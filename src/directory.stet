@@ -42,5 +42,6 @@ pub fn Directory.list(self, wanted: Counted, limit: Int) -> Listing<Building> {
   claim if succeeds and result.extent is :whole { result.items.size == wanted.size }
 
   listing = lists.read_list<Building>(@api, queries.url("/addresses", wanted.search), limit)
-  if listing.total == wanted.size { listing } else { Listing { ..listing, extent: :inconsistent } }
+  if listing.total == wanted.size or listing.extent is :broken_off(_) { return listing }
+  Listing { ..listing, extent: :inconsistent }
 }

@@ -12,6 +12,7 @@ pub type Extent =
   | too_long  // It has more items than we were willing to read.
   // Its pages didn't add up, so it changed as we read it, or the server cut it short.
   | inconsistent
+  | broken_off(Text)  // A page after the first couldn't be fetched, for this reason.
 
 // `total` is how many items the server first said that there were.
 pub data Listing<T> { items: List<T>, total: Size, extent: Extent }
@@ -65,6 +66,8 @@ pub fn read_list<T: Json + Owned + Key + Copy>(
       url
         .add_query_param("limit", "{max(limit - items.size, 1)}")
         .add_query_param("after", page.next)
-    )
+    ) catch e {
+      return Listing { items: items.keys(), total, extent: :broken_off(e.operator_message()) }
+    }
   }
 }

@@ -167,6 +167,7 @@ test "the pages that came before a failure are ranked" {
     Peers.go_down_after("directory", pages: 2)
     run = recover("Mill Lane, Oxford", "--top 99")
     expect run.exit_code == 3 and shown(run).size == 14
+    expect run.stdout.contains("  - the directory failed: the peer responded with 503\n")
   })
 }
 

@@ -1,6 +1,8 @@
 // Finds every building that a label could be addressed to, reading as little as it can.
 part proofs/search
 
+import error
+import system
 import ./address { Address, Building }
 import ./answers { Answers, Fetched, is_read, is_ruled_out }
 import ./directory { Counted, Directory }
@@ -199,6 +201,7 @@ fn Search.ask_history(edit self, located: [Division]) {
       :whole => {}
       :too_long => @unread.add(:too_many_streets(question))
       :inconsistent => @unread.add(:inconsistent(:history, question))
+      :broken_off(reason) => return @unread.add(:failed(:history, reason))
     }
   }
 }
@@ -303,7 +306,8 @@ fn Search.narrowest(self, query: Query) -> Counted {
     else panic("a query's single fields are counted first")
 }
 
-// Returns whether the list was read in full.
+// Returns whether the list was read in full. If the directory fails partway, so does this, but the
+// rows that came are kept.
 fn Search.fetch(edit self, list: Counted) -> Bool {
   proved require @directory.counts.has(list.search)
   claim identical(self, Search { ..old self, rows_left: @rows_left, fetched: @fetched })
@@ -324,7 +328,8 @@ fn Search.fetch(edit self, list: Counted) -> Bool {
 
   listing = @directory.list(list, min(list.size, @rows_left))
   @rows_left -= min(listing.items.size, @rows_left)
-  is_whole = listing.extent is :whole
+  extent = copy listing.extent
   @fetched.push(Fetched { search: list.search, listing })
-  is_whole
+  if extent is :broken_off(reason) { fail error.other("{system.unquoted_line(reason)}") }
+  extent is :whole
 }
