@@ -10,6 +10,7 @@ test typed_fits {
   "Mill?", "Mill"              => false
   "Mill*", "Mill"              => true
   "Caf?", "Cafe\u{301}"        => true
+  "STRAẞE", "Straße"           => true
   "Cafe", "Café"               => false
   "1[7]", "11"                 => true
   "1[7]", "77"                 => false
