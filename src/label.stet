@@ -46,7 +46,7 @@ pub fn Mark.is_legible(self) -> Bool { @seen() is not none and not @is_gap() }
 
 // The form in which labels and addresses are compared: in capitals, with accents composed.
 pub fn capitals(text: Str) -> List<Char> {
-  unicode.nfc(text).char_list().map(character => unicode.upper_char(character))
+  unicode.nfc(text).char_list().map(character => unicode.upper_char(unicode.fold_char(character)))
 }
 
 pub fn as_text(characters: [Char]) -> Text {
