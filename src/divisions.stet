@@ -232,6 +232,9 @@ fn number_cuts(marks: [Mark]) -> List<([Mark], [Mark])> {
 
   var found = word_cuts(marks), rest = marks
   while rest.size > 2 and rest[0].ink is :smear and rest[1].is_gap() {
+    invariant solid(rest) == solid(marks)
+    invariant every cut in found { solid(marks) == solid(cut.0) + solid(cut.1) }
+
     rest = rest[2..]
     found.append(word_cuts(rest))
   }
