@@ -199,6 +199,8 @@ pub fn rank_all(
       or any one in result { one.building == building }
   }
 
+  claim every at in 1..result.size { result[at - 1].doubt <= result[at].doubt }
+
   var found = List<Candidate>(), doubts = Doubts.new()
   for at, building in buildings {
     invariant every one in found {
