@@ -56,17 +56,17 @@ The numbers are those of the rules in NOTES.md. Proved, for runs that finish:
 - **Certain characters (1).** Each division has every character and `?` of the parsed label, once and in order, apart from gaps (`divide`). The only ones that needn't match the address are those that could be a word such as Apt. A building that the search found is ranked exactly when some division matches its current address, or one of the former ones that were worked out for it (`rank_all`, `fits`). Those are made only of names and numbers that its own street has had (`Register.forms`).
 - **A clear lead (2).** The ranking is in order of doubt. The verdict is to deliver exactly when no list is noted as unread, and the leader meets the limits above (`decide`). The report opens with "Deliver to" and the leader's current address for that verdict, and with "No recommendation" for any other.
 - **No rival is missed (3, 5).** Unless a list is noted as unread, the search finds every building whose current or former address fits a division, along with its street's past (`search.run`). That takes the servers at their word: it leaves out a building or street that they denied, by a count of 0 or by leaving it out of a whole list. A list only counts as whole if it has as many different rows as its server announced, and for the directory, as it counted beforehand.
-- **Apartments (4).** An address is only written with an apartment if the directory lists it for that building, and the clerk typed all of it as certain (`destination`). Nor does a candidate get one if the label also fits its building with another apartment, or none (`weigh`).
+- **Apartments (4).** An address is only written with an apartment if the directory lists it for that building, and the marks that were taken for its number spell all of it, and are all certain (`destination`). Nor does a candidate get one if the label also fits its building with another apartment, or none (`weigh`).
 - **Counting first (6).** The directory is only asked for a list whose count is on record (`Directory.list`).
 - `main` hands each step's whole result to the next, and remembering a doubt doesn't change it.
 
 Only tested:
 - Reading the label, and folding case. The proofs start from the parsed marks.
-- That the right division is among those that are tried, and that gaps within a part are kept.
+- That the right division is among those that are tried, and that a part keeps its gaps and the smears that touch it. So it's only tested that `Apt 1*` isn't taken for apartment 1.
 - Which names went with which numbers, and until when. So it's only tested that each former address really existed, and that none is left out.
 - Working out doubt, and that a candidate has the least that it could.
 - Turning a search into a URL, and recording what comes back.
 - That a list is only noted as unread for good reason, so that anything is ever recommended.
 - Choosing the spot, the report after its first line, making it safe to print, and the exit code.
 
-Whole runs are tested against fake servers, with injected faults, and in generated towns. Those have several postal codes, streets that share a name, and buildings that were renumbered, split and joined. Their labels are damaged in every layout, with and without an apartment, and each ranking is compared with weighing every building. The fake directory also checks that no list is fetched before it's counted.
+Whole runs are tested against fake servers, with injected faults, and in generated towns. Those have several postal codes, streets that share a name, and buildings that were renumbered, split and joined. Their labels are damaged in every layout, with and without an apartment, and each ranking is compared with weighing every building. Joining two streets, and the spot, are tested on generated histories too, where what each mark hides is known. The fake directory also checks that no list is fetched before it's counted.

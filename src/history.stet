@@ -108,9 +108,8 @@ pub fn Street.former_forms(self, building: Building) -> List<Form> {
     lost_names = day.filter_map(change => change.former_name)
     moves = day.flat_map(change => change.moves)
 
-    // A street that lost two names at once was two streets. The history doesn't say which of them
-    // a move of that day or an earlier change was on, so each building may have been left out of
-    // it.
+    // A street that lost two names at once was two streets. From then back, the history doesn't say
+    // which one a change was on, so any building may have been left out of it.
     keeps_names = was_several or lost_names.is_empty()
     earlier_names = each_once(if keeps_names { lost_names + copy names } else { lost_names })
     was_several = was_several or earlier_names.size > 1
